@@ -1,0 +1,14 @@
+# Notes
+
+## Open questions about the spec
+- **How much is "ordinary scissor work"?** We take 1.5 mm all round, for the wardrobe's cut, the wall's cut and the gluing together.
+- **What is "the smallest"?** We read it every way at once: some loser has less paper than the winner, is shorter, and fits in a smaller rectangle.
+- **Is face down still "lying flat"?** We say yes, so the losers have to jam face down too. The winner only has to get through face up.
+
+## Rules that must always hold
+1. One wardrobe can be slid from the bottom of the stairs to the top, even if I cut it 1.5 mm too big all round.
+2. No other wardrobe can, whichever end goes first and whichever face is up, even if I cut it 1.5 mm too small all round.
+3. The winner is never the smallest.
+4. The answer tells the truth: it names that winner, no outline in it passes through a wall, and each loser ends up wedged.
+5. My plotter can draw all of it: there are only pen strokes, all on the page, and decoration never shares a layer with a cutting line or touches one.
+6. A seed always gives the same sheets, so everyone races on the same stairs.
