@@ -50,6 +50,7 @@ table glyph(letter: Char) -> Str? {
   '!'  => "2023 2526"
   '\'' => "2021"
   '-'  => "1333"
+  '?'  => "01103041422324 2526"
   '&'  => "4612112031320405162644"
   else => none
 }

@@ -1,7 +1,7 @@
 import ./geometry { Bounds }
 
 test "every letter and digit has a shape of its own" {
-  shapes = "ABCDEFGHIJKLMNOPQRSTUVWXYZ0123456789.,:!'-&".char_list()
+  shapes = "ABCDEFGHIJKLMNOPQRSTUVWXYZ0123456789.,:!?'-&".char_list()
     .map(letter => { text("{letter}", point(0.0, 0.0), 6.0) })
 
   for i, shape in shapes {

@@ -16,6 +16,8 @@ const plan_width = 188.0
 const plan_center = point(105.0, 158.0)
 const long_flight_length = 118.0
 
+const room_names: List<Text> = ["loo", "box room", "nursery", "study", "Nan's room", "bathroom"]
+
 // A rectangle of floor, seen from the middle of its near side. `ahead` has a length of 1.
 pub data Patch { near: Point, ahead: Point, width: F64, length: F64 }
 
@@ -39,7 +41,8 @@ fn Patch.mapped(self, move: fn(Point) -> Point) -> Patch {
 pub data Stairs {
   lower: Patch,  // Each flight runs from its open end to the post.
   upper: Patch,
-  room: Patch,      // This runs from the threshold to the back wall, and is as wide as the doorway.
+  room: Patch,  // This runs from the threshold to the back wall, and is as wide as the doorway.
+  room_name: Text,
   radiator: Patch,  // This runs from the wall into the channel.
   post: Point,
   post_radius: F64,
@@ -77,6 +80,7 @@ fn Stairs.mapped(self, move: fn(Point) -> Point) -> Stairs {
     lower: @lower.mapped(move),
     upper: @upper.mapped(move),
     room: @room.mapped(move),
+    room_name: @room_name,
     radiator: @radiator.mapped(move),
     post: move(@post),
     post_radius: @post_radius,
@@ -146,6 +150,7 @@ fn around_origin(edit rng: Rng) -> Stairs {
     lower,
     upper,
     room,
+    room_name: dice.one_of(edit rng, room_names),
     radiator,
     post,
     post_radius,
