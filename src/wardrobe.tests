@@ -1,0 +1,33 @@
+import random
+import ./helpers
+
+fn seeded(seed: u32, cornice: Cornice, height: Height) -> Wardrobe {
+  var rng = random.new(seed)
+  Wardrobe { style: Style.random(edit rng, cornice), height }
+}
+
+test "an outline is one piece of the stated height, around its origin" (
+  seed: u32,
+  cornice: Cornice,
+  height: Height,
+) {
+  outline = seeded(seed, cornice, height).outline()
+  expect helpers.is_simple(outline)
+  expect outline.bounds().extent().y.is_near(F64(height), 1e-9)
+  expect outline.depth(point(0.0, 0.0)) > 13.0
+}
+
+test "no wardrobe is a plain box: its front bows or a drawer sticks out" (
+  seed: u32,
+  height: Height,
+) {
+  wardrobe = seeded(seed, :stepped, height)
+  expect wardrobe.outline().corners.any(p => {
+    wardrobe.body_top() < p.y < wardrobe.body_bottom() and p.x > wardrobe.style.width / 2.0 + 3.0
+  })
+}
+
+test "each cornice has its own outline" {
+  outlines = Cornice.all.map(cornice => seeded(1, cornice, 90).outline())
+  for i, outline in outlines { expect not outlines[..i].has(outline) }
+}
