@@ -1,0 +1,131 @@
+// Quick estimates of the gap between a wardrobe and the walls, which a search needs by the million.
+// The walls become a table of distances, and the wardrobe a few dozen discs that nearly fill it.
+import ./geometry { Point, Polygon, Pose, Segment, direction, distance, point, steps_to_cover }
+
+// The scissor work that a race survives: every wardrobe may be this many mm too big or too small,
+// all the way around.
+pub const margin = 1.5
+
+const spacing = 0.4
+
+// The most that a field's answer is off by: half the diagonal between its points, and some
+// rounding.
+pub const field_error = 0.3
+
+// A field doesn't measure beyond this, which is well over the radius of any disc.
+const far = 28.0
+const largest_disc = 22.0
+
+// The distance to the walls from each point of a grid. It's negative inside a wall.
+pub type Field { origin: Point, columns: Int, rows: Int, distances: List<F32> }
+
+pub fn Field.new(walls: [Polygon]) -> Field {
+  bounds = geometry.Bounds.of(walls.flat_map(wall => wall.corners))
+  columns = steps_to_cover(bounds.extent().x + 2.0 * far, spacing) + 2
+  rows = steps_to_cover(bounds.extent().y + 2.0 * far, spacing) + 2
+  var field = Field {
+    origin: bounds.low - far,
+    columns,
+    rows,
+    distances: List.filled(columns * rows, F32(far)),
+  }
+
+  edges = walls.flat_map(wall => wall.edges())
+  for edge in edges { field.measure_from(edge) }
+  for row in 0..rows { field.negate_inside(edges, row) }
+  field
+}
+
+fn Field.measure_from(edit self, edge: Segment) {
+  (left, top) = @nearest_index(edge.from.min(edge.to) - far)
+  (right, bottom) = @nearest_index(edge.from.max(edge.to) + far)
+  for row in top..=bottom {
+    for column in left..=right {
+      p = @origin + point(F64(column), F64(row)) * spacing
+      edit known = @distances[row * @columns + column]
+      known = min(known, F32(distance(p, edge.nearest_to(p))))
+    }
+  }
+}
+
+fn Field.negate_inside(edit self, edges: [Segment], row: Int) {
+  crossings = edges.filter_map(edge => edge.x_at(@origin.y + F64(row) * spacing)).sorted_by(x => x)
+  for pair in crossings.chunks(2) {
+    for column in steps_to_cover(pair[0] - @origin.x, spacing)..steps_to_cover(
+      pair[1] - @origin.x,
+      spacing,
+    ) {
+      @distances[row * @columns + column] *= -1.0
+    }
+  }
+}
+
+// The grid point that's nearest to p. Beyond the grid that's on its border, which is far from
+// walls.
+inline fn Field.nearest_index(self, p: Point) -> (Int, Int) {
+  steps = (p - @origin) * (1.0 / spacing) + 0.5
+  (steps.x.to_int_clamped(0, @columns - 1), steps.y.to_int_clamped(0, @rows - 1))
+}
+
+inline fn Field.at(self, p: Point) -> F64 {
+  (column, row) = @nearest_index(p)
+  F64(@distances[row * @columns + column])
+}
+
+// The gap between some discs and the walls, or if it's negative, the deepest that one sinks in.
+pub fn Field.gap(self, discs: [Disc], pose: Pose) -> F64 {
+  turn = direction(pose.angle)
+  var least = far
+  for disc in discs {
+    gap = @at(disc.center.rotate(turn) + pose.at) - disc.radius
+    if gap < least { least = gap }
+  }
+
+  least
+}
+
+pub data Disc { center: Point, radius: F64 }
+
+// How near the discs come to each point of the outline that they were sampled at.
+const cover_tolerance = 0.3
+
+// Discs that lie wholly inside an outline, and between them come close to all of its edge.
+pub fn inscribed_discs(outline: Polygon) -> List<Disc> {
+  var candidates = List<(Point, Disc)>()
+  for edge in outline.edges() {
+    normal = (edge.to - edge.from).perpendicular() / distance(edge.from, edge.to)
+    inward = if outline.contains(edge.from.mix(edge.to, 0.5) + normal * 0.001) {
+      normal
+    } else {
+      -normal
+    }
+
+    for p in geometry.subdivided([edge.from, edge.to], 0.8)[1..] {
+      candidates.push((p, largest_disc_touching(outline, p, inward)))
+    }
+  }
+
+  var discs = List<Disc>()
+  for (p, disc) in candidates.sorted_by(((_, each)) => -each.radius) {
+    if discs.all(kept => distance(p, kept.center) - kept.radius > cover_tolerance) {
+      discs.push(disc)
+    }
+  }
+
+  discs
+}
+
+fn largest_disc_touching(outline: Polygon, p: Point, inward: Point) -> Disc {
+  var fits = 0.0, too_big = largest_disc
+  while too_big - fits > 0.1 {
+    radius = (fits + too_big) / 2.0
+    if outline.distance_to_edge(p + inward * radius) > radius - 0.02 {
+      fits = radius
+    } else {
+      too_big = radius
+    }
+  }
+
+  center = p + inward * fits
+  Disc { center, radius: outline.distance_to_edge(center) }
+}

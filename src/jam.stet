@@ -1,0 +1,96 @@
+// Shows that a wardrobe can't get through, however it's wiggled.
+//
+// Each cell of the search stands for a whole box of poses, and the boxes leave no pose out. A cell
+// is closed only if the wardrobe, cut too small by the margin, hits a wall in every pose of its
+// box. Any real way through would pass from open cell to open cell, so if the search finds none,
+// there is none.
+import math { tau }
+import ./clearance { Disc, Field, field_error, inscribed_discs, margin }
+import ./geometry { Point, Polygon, Pose, point }
+import ./maze { Cell, Maze }
+import ./stairs { Stairs }
+
+const cell_width = 2.0
+const cell_turns = 160
+
+// How many times a doubtful box is split into eight.
+const most_splits = 2
+
+// The wardrobe's origin has to cross each flight this far from its open end, at whatever angle.
+const gate = 35.0
+
+// Whether the wardrobe is certain to jam, face up and face down and whichever end goes first.
+pub fn always_jams(stairs: Stairs, field: Field, outline: Polygon) -> Bool {
+  // The origin has to be a part that can't be trimmed off, so that it stays between the walls.
+  require outline.depth(point(0.0, 0.0)) > margin
+
+  jams_this_side_up(stairs, field, outline) and jams_this_side_up(stairs, field, outline.flipped())
+}
+
+fn jams_this_side_up(stairs: Stairs, field: Field, outline: Polygon) -> Bool {
+  // A smaller disc might be trimmed off altogether.
+  discs = inscribed_discs(outline).filter(disc => disc.radius >= margin)
+  boxes = Boxes { stairs, field, discs, radius: outline.radius() }
+  maze.explore(boxes, cells_on_gate(stairs)).goal is none
+}
+
+data Boxes { stairs: read Stairs, field: read Field, discs: List<Disc>, radius: F64 }
+
+Boxes is Maze {
+  fn turns(self) -> Int { cell_turns }
+  fn is_goal(self, cell: Cell) -> Bool { @stairs.upper.forward_of(middle(cell)) < gate }
+
+  // What happens before the origin crosses the lower gate for the last time doesn't matter.
+  fn is_open(self, cell: Cell) -> Bool {
+    pose = Pose { at: middle(cell), angle: F64(cell.turn) * tau / F64(cell_turns) }
+    @stairs.lower.forward_of(pose.at) >= gate - cell_width
+      and not @is_blocked(pose, 1.0, most_splits)
+  }
+}
+
+fn middle(cell: Cell) -> Point { point(F64(cell.x), F64(cell.y)) * cell_width }
+
+// Whether every pose in a box sinks more than the margin into a wall. `scale` is 1 for a whole
+// cell.
+fn Boxes.is_blocked(self, center: Pose, scale: F64, splits: Int) -> Bool {
+  (reach, swing) = (scale * cell_width / 2.0, scale * tau / F64(cell_turns) / 2.0)
+  excess = -@field.gap(@discs, center) - field_error - margin
+  travel = center.travel_to(
+    Pose { at: center.at + point(reach, reach), angle: center.angle + swing },
+    @radius,
+  )
+  if excess > travel { return true }
+  if excess <= 0.0 or splits == 0 { return false }
+
+  for x in [-0.5, 0.5] {
+    for y in [-0.5, 0.5] {
+      for turn in [-0.5, 0.5] {
+        part = Pose { at: center.at + point(x, y) * reach, angle: center.angle + turn * swing }
+        if not @is_blocked(part, scale / 2.0, splits - 1) { return false }
+      }
+    }
+  }
+
+  true
+}
+
+// Every cell that the lower gate passes through, and a few beside those.
+fn cells_on_gate(stairs: Stairs) -> List<Cell> {
+  flight = stairs.lower
+  around = geometry.steps_to_cover(flight.width, cell_width)
+  center = flight.at(gate, 0.0) / cell_width
+  (column, row) = (geometry.steps_to_cover(center.x, 1.0), geometry.steps_to_cover(center.y, 1.0))
+  var cells = List<Cell>()
+  for x in column - around..=column + around {
+    for y in row - around..=row + around {
+      p = middle(Cell { x, y, turn: 0 })
+      is_on_gate = (flight.forward_of(p) - gate).abs() <= cell_width
+        and flight.sideways_of(p).abs() <= flight.width / 2.0 + cell_width
+      if is_on_gate {
+        for turn in 0..cell_turns { cells.push(Cell { x, y, turn }) }
+      }
+    }
+  }
+
+  cells
+}
