@@ -1,24 +1,5 @@
 import random
-import ./geometry { rectangle }
-import ./stairs { Patch }
-
-// A bare right-angled turn, 50 mm wide. The longest plank of width w that gets around it is known
-// to be 2 * (50 * sqrt(2) - w) long.
-fn bare_turn() -> Stairs {
-  var rng = random.new(0)
-  inner = rectangle(50.0, 50.0, 160.0, 160.0)
-  corners = [(-8.0, -8.0), (160.0, -8.0), (160.0, 0.0), (0.0, 0.0), (0.0, 160.0), (-8.0, 160.0)]
-  Stairs {
-    ..Stairs.random(edit rng),
-    lower: Patch { near: point(25.0, 160.0), ahead: point(0.0, -1.0), width: 50.0, length: 110.0 },
-    upper: Patch { near: point(160.0, 25.0), ahead: point(-1.0, 0.0), width: 50.0, length: 110.0 },
-    walls: [inner, Polygon { corners: corners.map(((x, y)) => point(x, y)) }],
-  }
-}
-
-fn plank(width: F64, length: F64) -> Polygon {
-  rectangle(-width / 2.0, -length / 2.0, width / 2.0, length / 2.0)
-}
+import ./helpers { bare_turn, plank }
 
 test "a plank that would just pass if it were cut too small isn't called a jam" {
   stairs = bare_turn()
