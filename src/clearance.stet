@@ -6,11 +6,11 @@ import ./geometry { Point, Polygon, Pose, Segment, direction, distance, point, s
 // all the way around.
 pub const margin = 1.5
 
-const spacing = 0.4
+const spacing = 0.25
 
 // The most that a field's answer is off by: half the diagonal between its points, and some
 // rounding.
-pub const field_error = 0.3
+pub const field_error = 0.2
 
 // A field doesn't measure beyond this, which is well over the radius of any disc.
 const far = 28.0
@@ -73,15 +73,50 @@ inline fn Field.at(self, p: Point) -> F64 {
 }
 
 // The gap between some discs and the walls, or if it's negative, the deepest that one sinks in.
-pub fn Field.gap(self, discs: [Disc], pose: Pose) -> F64 {
+// Callers only care about gaps below some `limit`, and get that limit for any other.
+pub fn Field.gap(self, clusters: [Cluster], pose: Pose, limit: F64) -> F64 {
   turn = direction(pose.angle)
-  var least = far
-  for disc in discs {
-    gap = @at(disc.center.rotate(turn) + pose.at) - disc.radius
-    if gap < least { least = gap }
+  var least = limit
+  for cluster in clusters {
+    if @gap_to(cluster.around, pose.at, turn) >= least { continue }
+    for disc in cluster.discs {
+      gap = @gap_to(disc, pose.at, turn)
+      if gap < least { least = gap }
+    }
   }
 
   least
+}
+
+inline fn Field.gap_to(self, disc: Disc, at: Point, turn: Point) -> F64 {
+  @at(disc.center.rotate(turn) + at) - disc.radius
+}
+
+// Discs that are close together, and one around them all. If that one is clear, so are they.
+pub type Cluster { around: Disc, discs: List<Disc> }
+
+// How much wider than its largest disc a cluster may be.
+const cluster_spread = 3.0
+
+// The discs have to come largest first.
+pub fn clustered(discs: [Disc]) -> List<Cluster> {
+  var clusters = List<Cluster>()
+  for disc in discs {
+    if edit clusters.first_where(
+      each => each.radius_to_hold(disc) <= each.discs[0].radius + cluster_spread
+    ) is some(cluster) {
+      cluster.around.radius = max(cluster.around.radius, cluster.radius_to_hold(disc))
+      cluster.discs.push(disc)
+    } else {
+      clusters.push(Cluster { around: disc, discs: [disc] })
+    }
+  }
+
+  clusters
+}
+
+fn Cluster.radius_to_hold(self, disc: Disc) -> F64 {
+  distance(@around.center, disc.center) + disc.radius
 }
 
 pub data Disc { center: Point, radius: F64 }
@@ -89,7 +124,8 @@ pub data Disc { center: Point, radius: F64 }
 // How near the discs come to each point of the outline that they were sampled at.
 const cover_tolerance = 0.3
 
-// Discs that lie wholly inside an outline, and between them come close to all of its edge.
+// Discs that lie wholly inside an outline, and between them come close to all of its edge. The
+// largest come first.
 pub fn inscribed_discs(outline: Polygon) -> List<Disc> {
   var candidates = List<(Point, Disc)>()
   for edge in outline.edges() {

@@ -34,14 +34,14 @@ test "an estimated gap is close to the exact one" {
   var rng = random.new(each(4, 5))
   stairs = Stairs.random(edit rng)
   outline = outline_for(9, :swan_neck, 80)
-  (field, discs) = (Field(stairs.walls), inscribed_discs(outline))
+  (field, clusters) = (Field(stairs.walls), clustered(inscribed_discs(outline)))
   upright = stairs.lower.ahead.y.atan2(stairs.lower.ahead.x) + F64(90).to_radians()
   var clear = 0
   for _ in 0..200 {
     at = stairs.lower.at(rng.float() * 130.0, rng.float() * 16.0 - 8.0)
     pose = Pose { at, angle: upright + rng.float() * 0.4 - 0.2 }
     exact = stairs.gap_to(outline.placed(pose))
-    expect -field_error <= max(field.gap(discs, pose), 0.0) - exact <= field_error + 0.6
+    expect -field_error <= max(field.gap(clusters, pose, far), 0.0) - exact <= field_error + 0.6
     if exact > 0.0 { clear += 1 }
   }
 

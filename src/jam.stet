@@ -5,7 +5,7 @@
 // box. Any real way through would pass from open cell to open cell, so if the search finds none,
 // there is none.
 import math { tau }
-import ./clearance { Disc, Field, field_error, inscribed_discs, margin }
+import ./clearance { Cluster, Field, clustered, field_error, inscribed_discs, margin }
 import ./geometry { Point, Polygon, Pose, point }
 import ./maze { Cell, Maze }
 import ./stairs { Stairs }
@@ -14,10 +14,10 @@ const cell_width = 2.0
 const cell_turns = 160
 
 // How many times a doubtful box is split into eight.
-const most_splits = 2
+const most_splits = 3
 
 // The wardrobe's origin has to cross each flight this far from its open end, at whatever angle.
-const gate = 35.0
+const gate = 30.0
 
 // Whether the wardrobe is certain to jam, face up and face down and whichever end goes first.
 pub fn always_jams(stairs: Stairs, field: Field, outline: Polygon) -> Bool {
@@ -30,11 +30,11 @@ pub fn always_jams(stairs: Stairs, field: Field, outline: Polygon) -> Bool {
 fn jams_this_side_up(stairs: Stairs, field: Field, outline: Polygon) -> Bool {
   // A smaller disc might be trimmed off altogether.
   discs = inscribed_discs(outline).filter(disc => disc.radius >= margin)
-  boxes = Boxes { stairs, field, discs, radius: outline.radius() }
+  boxes = Boxes { stairs, field, clusters: clustered(discs), radius: outline.radius() }
   maze.explore(boxes, cells_on_gate(stairs)).goal is none
 }
 
-data Boxes { stairs: read Stairs, field: read Field, discs: List<Disc>, radius: F64 }
+data Boxes { stairs: read Stairs, field: read Field, clusters: List<Cluster>, radius: F64 }
 
 Boxes is Maze {
   fn turns(self) -> Int { cell_turns }
@@ -54,7 +54,7 @@ fn middle(cell: Cell) -> Point { point(F64(cell.x), F64(cell.y)) * cell_width }
 // cell.
 fn Boxes.is_blocked(self, center: Pose, scale: F64, splits: Int) -> Bool {
   (reach, swing) = (scale * cell_width / 2.0, scale * tau / F64(cell_turns) / 2.0)
-  excess = -@field.gap(@discs, center) - field_error - margin
+  excess = -margin - field_error - @field.gap(@clusters, center, -margin - field_error)
   travel = center.travel_to(
     Pose { at: center.at + point(reach, reach), angle: center.angle + swing },
     @radius,

@@ -19,7 +19,7 @@ test "a closed box has no pose that the trimmed wardrobe fits in" {
   field = Field(stairs.walls)
   (outline, trimmed) = (plank(36.0, 80.0), plank(33.0, 77.0))
   discs = inscribed_discs(outline).filter(disc => disc.radius >= margin)
-  boxes = Boxes { stairs, field, discs, radius: outline.radius() }
+  boxes = Boxes { stairs, field, clusters: clustered(discs), radius: outline.radius() }
   var rng = random.new(1), fitting = 0
   for _ in 0..4000 {
     pose = Pose {

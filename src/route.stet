@@ -1,7 +1,7 @@
 // Finds how a wardrobe gets through the stairs, or how far it gets. A search on estimates proposes
 // a route, and exact geometry decides.
 import math { pi, tau }
-import ./clearance { Disc, Field, inscribed_discs, margin }
+import ./clearance { Cluster, Field, clustered, inscribed_discs, margin }
 import ./geometry { Point, Polygon, Pose, direction, point, steps_to_cover }
 import ./maze { Cell, Maze }
 import ./stairs { Patch, Stairs }
@@ -90,7 +90,7 @@ pub const touching = 2.0
 pub fn Route.wedges(self, stairs: Stairs, outline: Polygon) -> Bool {
   stuck = outline.placed(@end())
   is_outside(stairs.lower, outline, @start())
-    and stuck.corners.any(p => stairs.lower.forward_of(p) > stairs.lower.length + 25.0)
+    and stuck.corners.any(p => stairs.lower.forward_of(p) > stairs.lower.length + 5.0)
     and stairs.walls.all(wall => wall.gap_to(stuck) < touching)
     and @keeps_clear(stairs, outline, 0.0)
 }
@@ -105,16 +105,16 @@ const grid_turns = 240
 
 // What the search asks for beyond the wanted gap, so that the exact check seldom turns a route
 // down.
-const allowance = 0.7
+const allowance = 0.6
 
 // Poses that are 1 mm apart.
-type Grid { stairs: read Stairs, field: read Field, discs: List<Disc>, radius: F64, gap: F64 }
+type Grid { stairs: read Stairs, field: read Field, clusters: List<Cluster>, radius: F64, gap: F64 }
 
 fn Grid.new(stairs: Stairs, field: Field, outline: Polygon, gap: F64) -> Grid {
   Grid {
     stairs,
     field,
-    discs: inscribed_discs(outline),
+    clusters: clustered(inscribed_discs(outline)),
     radius: outline.radius(),
     gap: gap + allowance,
   }
@@ -146,7 +146,7 @@ Grid is Maze {
     pose = pose_of(cell)
     @is_in_lane(@stairs.lower, pose)
       and @is_in_lane(@stairs.upper, pose)
-      and @field.gap(@discs, pose) >= @gap
+      and @field.gap(@clusters, pose, @gap) >= @gap
   }
 }
 
@@ -181,7 +181,7 @@ fn Grid.smoothed(self, walk: [Cell]) -> Route {
 fn Grid.can_sweep(self, from: Pose, to: Pose) -> Bool {
   steps = steps_to_cover(from.travel_to(to, @radius), 0.5)
   for i in 1..steps {
-    if @field.gap(@discs, from.mix(to, F64(i) / F64(steps))) < @gap - 0.2 { return false }
+    if @field.gap(@clusters, from.mix(to, F64(i) / F64(steps)), @gap) < @gap - 0.2 { return false }
   }
 
   true

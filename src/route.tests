@@ -15,7 +15,7 @@ test "a plank gets around with room to spare, but not with less than the margin"
 test "a plank that's too long to swing around backs out of the doorway" {
   var rng = random.new(4)
   stairs = Stairs.random(edit rng)
-  expect way_through(stairs, Field(stairs.walls), plank(28.0, 88.0)) is some(found)
+  expect way_through(stairs, Field(stairs.walls), plank(28.0, 80.0)) is some(found)
     and found.reverses(stairs)
 }
 

@@ -61,6 +61,11 @@ pub fn Stairs.random(edit rng: Rng) -> Stairs {
 
 pub fn Stairs.bounds(self) -> Bounds { Bounds.of(@walls.flat_map(wall => wall.corners)) }
 
+// The width of the way between the post and the radiator.
+pub fn Stairs.pinch(self) -> F64 {
+  @radiator.forward_of(@post) - @radiator.length - @post_radius
+}
+
 // The shortest distance from a shape to the walls, which is 0 if it overlaps one.
 pub fn Stairs.gap_to(self, shape: Polygon) -> F64 {
   var least = F64.infinity()
@@ -92,22 +97,29 @@ fn Stairs.mapped(self, move: fn(Point) -> Point) -> Stairs {
 // Seen from their open ends, the lower has the outer wall on its negative side, and the upper on
 // its positive side.
 fn around_origin(edit rng: Rng) -> Stairs {
-  skew = dice.between(edit rng, -7.0, 10.0).to_radians()
+  skew = dice.between(edit rng, 0.0, 11.0).to_radians()
   (up, right) = (point(0.0, -1.0), direction(skew))
-  lower_width = dice.between(edit rng, 57.0, 63.0)
-  upper_width = dice.between(edit rng, 57.0, 63.0)
+  post_radius = dice.between(edit rng, 8.0, 10.0)
+  radiator_depth = dice.between(edit rng, 6.5, 8.5)
+  is_radiator_low = rng.chance(0.5)
+
+  // The radiator faces the post. That pinch is what can stop a wardrobe that's smaller than the
+  // winner.
+  pinch = dice.between(edit rng, 42.0, 46.0)
+  (pinched, plain) = (pinch + post_radius + radiator_depth, dice.between(edit rng, 56.0, 62.0))
+  (lower_width, upper_width) = if is_radiator_low { (pinched, plain) } else { (plain, pinched) }
   lower_face = Line { through: point(-lower_width, 0.0), along: up }
   upper_face = Line { through: -right.perpendicular() * upper_width, along: right }
 
   // The threshold cuts off the corner where the two outer walls would meet.
-  across = direction(-dice.between(edit rng, 28.0, 50.0).to_radians())
-  door_width = dice.between(edit rng, 40.0, 47.0)
+  across = direction(-dice.between(edit rng, 35.0, 46.0).to_radians())
+  door_width = dice.between(edit rng, 46.0, 51.0)
   shifted_face = Line { through: lower_face.through + across * door_width, along: up }
   room = Patch {
     near: shifted_face.meet(upper_face) - across * (door_width / 2.0),
     ahead: -across.perpendicular(),
     width: door_width,
-    length: dice.between(edit rng, 34.0, 46.0),
+    length: dice.between(edit rng, 41.0, 48.0),
   }
 
   // The upper flight takes what's left of the page's width.
@@ -128,14 +140,11 @@ fn around_origin(edit rng: Rng) -> Stairs {
     length: upper_length,
   }
 
-  is_radiator_low = rng.chance(0.5)
   radiator = if is_radiator_low {
-    random_radiator(edit rng, lower, -1.0)
+    random_radiator(edit rng, lower, -1.0, radiator_depth)
   } else {
-    random_radiator(edit rng, upper, 1.0)
+    random_radiator(edit rng, upper, 1.0, radiator_depth)
   }
-
-  post_radius = dice.between(edit rng, 6.5, 9.0)
 
   var outer: List<Point> = [lower.at(0.0, -lower_width / 2.0)]
   if is_radiator_low { outer.append(radiator_face(radiator)) }
@@ -158,15 +167,15 @@ fn around_origin(edit rng: Rng) -> Stairs {
   }
 }
 
-// A radiator on one side of a flight, shortly before the post.
-fn random_radiator(edit rng: Rng, flight: Patch, side: F64) -> Patch {
-  width = dice.between(edit rng, 30.0, 40.0)
-  forward = flight.length - width / 2.0 - dice.between(edit rng, 0.0, 22.0)
+// A radiator on one side of a flight, which ends just beyond the post.
+fn random_radiator(edit rng: Rng, flight: Patch, side: F64, depth: F64) -> Patch {
+  width = dice.between(edit rng, 34.0, 42.0)
+  forward = flight.length - width / 2.0 + dice.between(edit rng, 3.0, 9.0)
   Patch {
     near: flight.at(forward, side * flight.width / 2.0),
     ahead: flight.ahead.perpendicular() * -side,
     width,
-    length: dice.between(edit rng, 5.5, 7.5),
+    length: depth,
   }
 }
 

@@ -35,3 +35,9 @@ test "each flight has a wall on both sides, and the doorway is open" (seed: u32)
 
   expect stairs.lower.near.y > stairs.upper.near.y
 }
+
+test "the narrowest place is between the post and the radiator" (seed: u32) {
+  stairs = seeded(seed)
+  expect 42.0 <= stairs.pinch() <= 46.0
+  expect stairs.walls[0].gap_to(stairs.walls[1]).is_near(stairs.pinch(), 0.2)
+}

@@ -33,16 +33,16 @@ pub fn Style.random(edit rng: Rng, cornice: Cornice) -> Style {
     front,
     feet: dice.one_of(edit rng, Feet.all),
     doors: dice.one_of(edit rng, Doors.all),
-    width: dice.between(edit rng, 27.0, 39.0),
-    overhang: dice.between(edit rng, 2.0, 6.0),
-    bulge: dice.between(edit rng, 3.5, 6.5),
-    drawer_level: dice.one_of(edit rng, [0.0, 1.0, 1.0]),
-    pull: if is_open { dice.between(edit rng, 5.0, 11.0) } else { none },
+    width: dice.between(edit rng, 24.0, 37.0),
+    overhang: dice.between(edit rng, 2.0, 7.0),
+    bulge: dice.between(edit rng, 3.5, 9.0),
+    drawer_level: dice.one_of(edit rng, [0.0, 1.0]),
+    pull: if is_open { dice.between(edit rng, 5.0, 20.0) } else { none },
   }
 }
 
 // A shorter wardrobe has no room for its doors, and two rows of taller ones don't fit on a page.
-pub const least_height = 68
+pub const least_height = 64
 pub const most_height = 116
 pub type Height = Int where least_height <= it <= most_height
 

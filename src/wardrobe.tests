@@ -14,7 +14,7 @@ test "an outline is one piece of the stated height, around its origin" (
   outline = seeded(seed, cornice, height).outline()
   expect helpers.is_simple(outline)
   expect outline.bounds().extent().y.is_near(F64(height), 1e-9)
-  expect outline.depth(point(0.0, 0.0)) > 13.0
+  expect outline.depth(point(0.0, 0.0)) > 11.9
 }
 
 test "no wardrobe is a plain box: its front bows or a drawer sticks out" (

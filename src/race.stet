@@ -1,0 +1,171 @@
+// A fair race, and the search for one: it draws stairs and wardrobes at random until they fit the
+// rules.
+import parallel
+import random { Rng }
+import ./clearance { Field }
+import ./dice
+import ./jam
+import ./route { Route }
+import ./stairs { Stairs }
+import ./wardrobe { Cornice, Height, Style, Wardrobe, least_height, most_height }
+
+// A wardrobe, and how it gets through or gets stuck.
+pub data Attempt { wardrobe: Wardrobe, route: Route }
+
+pub data Race { stairs: Stairs, winner: Attempt, losers: List<Attempt> }
+
+// The winner gets through, the four others jam, and one of those is smaller than the winner.
+pub fn Race.is_fair(self) -> Bool {
+  field = Field(@stairs.walls)
+  @winner.route.gets_through(@stairs, @winner.wardrobe.outline())
+    and @losers.size == 4
+    and @losers.any(loser => is_plainly_smaller(loser.wardrobe, @winner.wardrobe))
+    and parallel.map(@losers, loser => loses(@stairs, field, loser)).all(it_loses => it_loses)
+}
+
+fn loses(stairs: Stairs, field: Field, loser: Attempt) -> Bool {
+  outline = loser.wardrobe.outline()
+  loser.route.wedges(stairs, outline) and jam.always_jams(stairs, field, outline)
+}
+
+// Smaller by enough to see: it has 5% less paper, and is 6 mm shorter.
+fn is_plainly_smaller(one: Wardrobe, other: Wardrobe) -> Bool {
+  one.outline().area() <= 0.95 * other.outline().area() and one.height <= other.height - 6
+}
+
+pub fn Race.for_seed(seed: Int) -> Race {
+  claim result.is_fair()
+
+  var rng = random.new(seed)
+  loop {
+    if propose(edit rng) is some(race) and race.is_fair() { return race }
+  }
+}
+
+// What a loser is there for.
+type Role =
+  | runt      // It's smaller than the winner.
+  | beanpole  // It's about as slim as the winner, but too tall.
+  | rival     // It's about as tall as the winner, but sticks out too far.
+
+// Most staircases have a race, and this gives up on the others.
+fn propose(edit rng: Rng) -> Race? {
+  stairs = Stairs.random(edit rng)
+  field = Field(stairs.walls)
+  cornices = rng.sample(Cornice.all, 5)
+
+  // A winner that swings straight around is harder to cast, so these odds end up at about 1 in 8.
+  wants_reverse = rng.chance(0.75)
+  winner = try find_winner(edit rng, stairs, field, cornices[4], wants_reverse)
+
+  // The last role varies, so that the winner doesn't always have the same rank in size.
+  roles = [
+    Role.runt,
+    :beanpole,
+    :rival,
+    dice.one_of(edit rng, [Role.runt, :runt, :beanpole, :rival]),
+  ]
+  losers_seed = rng.next()
+  losers = parallel.filled_by(roles.size, i => {
+    var own_rng = random.stream(losers_seed, i)
+    find_loser(edit own_rng, stairs, field, cornices[i], roles[i], winner.wardrobe)
+  })
+
+  if losers.any(loser => loser is none) { return none }
+  Race { stairs, winner, losers: losers.filter_map(loser => loser) }
+}
+
+// How many wardrobes to try on one staircase for each part, and how many to sketch to find each.
+const most_trials = 10
+const most_sketches = 3000
+
+fn find_winner(
+  edit rng: Rng,
+  stairs: Stairs,
+  field: Field,
+  cornice: Cornice,
+  wants_reverse: Bool,
+) -> Attempt? {
+  height = if wants_reverse { 84 } else { 76 }
+  for trial in 0..most_trials {
+    // Each trial is a little slimmer than the last, so the first to get through looks unlikely to.
+    least_width = stairs.pinch() - 2.0 - F64(trial) * 0.8
+    wardrobe =
+      sketch(edit rng, cornice, height, height, each => is_about(each, least_width)) else continue
+    tallest = tallest_to_get_through(stairs, field, wardrobe) else continue
+    if tallest.route.reverses(stairs) == wants_reverse { return tallest }
+  }
+
+  none
+}
+
+// Stretches a wardrobe for as long as it gets through, so that it's a tight fit.
+fn tallest_to_get_through(stairs: Stairs, field: Field, shortest: Wardrobe) -> Attempt? {
+  var tallest: Attempt? = none
+  for height in shortest.height..=most_height by 4 {
+    wardrobe = Wardrobe { ..shortest, height }
+    found = route.way_through(stairs, field, wardrobe.outline()) else break
+    tallest = Attempt { wardrobe, route: found }
+  }
+
+  tallest
+}
+
+fn find_loser(
+  edit rng: Rng,
+  stairs: Stairs,
+  field: Field,
+  cornice: Cornice,
+  role: Role,
+  winner: Wardrobe,
+) -> Attempt? {
+  (shortest, tallest, first_width) = match role {
+    :runt => (least_height, winner.height - 6, stairs.pinch() + 6.0)
+    :beanpole => (winner.height + 16, winner.height + 28, width(winner) - 3.0)
+    :rival => (winner.height - 10, winner.height + 10, stairs.pinch() + 2.0)
+  }
+
+  for trial in 0..most_trials {
+    // Each trial is a little wider than the last, so the first to jam is a near miss.
+    wardrobe = sketch(
+      edit rng,
+      cornice,
+      min(shortest, most_height),
+      min(tallest, most_height),
+      each => {
+        is_about(each, first_width + F64(trial))
+          and (role != :runt or is_plainly_smaller(each, winner))
+      },
+    ) else continue
+    outline = wardrobe.outline()
+    if jam.always_jams(stairs, field, outline)
+        and route.best_attempt(stairs, field, outline) is some(found) {
+      return Attempt { wardrobe, route: found }
+    }
+  }
+
+  none
+}
+
+// A random wardrobe that suits, if one turns up.
+fn sketch(
+  edit rng: Rng,
+  cornice: Cornice,
+  shortest: Height,
+  tallest: Height,
+  suits: fn(Wardrobe) -> Bool,
+) -> Wardrobe? {
+  for _ in 0..most_sketches {
+    style = Style.random(edit rng, cornice)
+    wardrobe = Wardrobe { style, height: rng.between(shortest, tallest) }
+    if suits(wardrobe) { return wardrobe }
+  }
+
+  none
+}
+
+fn width(wardrobe: Wardrobe) -> F64 { wardrobe.outline().bounds().extent().x }
+
+fn is_about(wardrobe: Wardrobe, least_width: F64) -> Bool {
+  0.0 <= width(wardrobe) - least_width <= 2.0
+}
