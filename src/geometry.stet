@@ -107,6 +107,18 @@ pub fn Polygon.flipped(self) -> Polygon {
   Polygon { corners: @corners.reversed().map(p => point(-p.x, p.y)) }
 }
 
+// A clockwise outline with each edge moved inward. It crosses itself where the shape is too thin.
+pub fn Polygon.inset(self, by: F64) -> Polygon {
+  normals =
+    @edges().map(edge => (edge.to - edge.from).perpendicular() / distance(edge.from, edge.to))
+  corners = List.filled_by(@corners.size, i => {
+    (before, after) = (normals[(i - 1).floor_mod(normals.size)], normals[i])
+    @corners[i] + (before + after) * (by / (1.0 + before.dot(after)))
+  })
+
+  Polygon { corners }
+}
+
 pub fn Polygon.bounds(self) -> Bounds { Bounds.of(@corners) }
 
 // How far it reaches from the origin.

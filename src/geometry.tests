@@ -43,3 +43,8 @@ test "lines meet, and chains are subdivided" {
   expect level.meet(Line { through: point(7.0, 9.0), along: point(0.0, 1.0) }) == point(7.0, 3.0)
   expect subdivided([point(0.0, 0.0), point(4.0, 0.0)], 3.0).map(p => p.x) == [0.0, 2.0, 4.0]
 }
+
+test "an inset follows both kinds of corner" {
+  inset = ell().inset(2.0)
+  expect inset.corners[0] == point(2.0, 2.0) and inset.corners[2] == point(8.0, 22.0)
+}

@@ -1,9 +1,9 @@
 // went-up [SEED] [--out FOLDER]
 import cli
 import io
-import random
+import ./lineup
 import ./pages
-import ./stairs { Stairs }
+import ./race { Race }
 
 // Saves plotter sheets for a race to slide paper wardrobes around a stair turn.
 data Options {
@@ -16,13 +16,15 @@ Options is cli.Cli { seed as "SEED", out as "-o --out FOLDER" }
 type Seed = Int where it >= 0
 
 fn save_sheets(seed: Seed, folder: Path) {
-  var rng = random.new(seed)
-  stairs = Stairs.random(edit rng)
   io.make_folders(folder)
-  for (name, sheet) in [
-    ("stairs", pages.floor(seed, stairs)),
-    ("walls", pages.walls(seed, stairs)),
-  ] {
+  race = Race.for_seed(seed)
+  entrants = lineup.for_race(seed, race)
+  sheets = [
+    ("stairs", pages.floor(seed, race.stairs)),
+    ("walls", pages.walls(seed, race.stairs)),
+    ("wardrobes", pages.wardrobes(seed, entrants)),
+  ]
+  for (name, sheet) in sheets {
     file_name = "{seed}-{name}.svg"
     io.save("{folder}/{file_name}", sheet.svg())
     Console.print(file_name)

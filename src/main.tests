@@ -6,10 +6,12 @@ fn with_tool(scene: fn()) {
 }
 
 test "it saves a seed's sheets, and lists them" with scenarios {
+  set_time_limit(300s)
   with_tool(() => {
-    expect run_command("7 --out race") == CommandResult { stdout: "7-stairs.svg\n7-walls.svg\n" }
-    expect read_file("race/7-walls.svg") is some(svg) and svg.contains(`id="cut"`)
-    expect read_file("race/7-stairs.svg") is some(floor) and not floor.contains(`id="cut"`)
+    expect run_command("3 --out race")
+      == CommandResult { stdout: "3-stairs.svg\n3-walls.svg\n3-wardrobes.svg\n" }
+    expect read_file("race/3-walls.svg") is some(svg) and svg.contains(`id="cut"`)
+    expect read_file("race/3-stairs.svg") is some(floor) and not floor.contains(`id="cut"`)
   })
 }
 

@@ -1,10 +1,12 @@
 // Lays out the sheets that the players get.
 import ./art { Art }
-import ./geometry { Point, point }
+import ./geometry { Point, Pose, point }
 import ./lettering
+import ./lineup { Entrant }
 import ./sheet { Sheet }
 import ./stairs { Stairs }
 import ./stairs_art
+import ./wardrobe_art
 
 // Draws the heading that every sheet has, and a line of instructions at its foot.
 pub fn titled(take sheet: Sheet, seed: Int, name: Str, footnote: Str) -> Sheet {
@@ -39,6 +41,45 @@ pub fn walls(seed: Int, stairs: Stairs) -> Sheet {
     "the walls",
     "One for each player, on thick card of a second color. Cut on the red lines.",
   )
+}
+
+// The wardrobes stand in two rows of three, where the last place has a word from the organizers.
+pub fn wardrobes(seed: Int, entrants: [Entrant]) -> Sheet {
+  outlines = entrants.map(entrant => entrant.attempt.wardrobe.outline())
+  poses = List.filled_by(entrants.size, i => {
+    bounds = outlines[i].bounds()
+    Pose { at: standing_place(i) - point(bounds.center().x, bounds.high.y), angle: 0.0 }
+  })
+
+  cuts = List.filled_by(entrants.size, i => outlines[i].placed(poses[i]))
+  var sheet = Sheet("It Went Up Somehow, no. {seed}: the wardrobes", cuts)
+  for i, entrant in entrants {
+    decoration = wardrobe_art.decorate(entrant.attempt.wardrobe, entrant.letter, entrant.firm)
+    sheet.draw(:black, decoration.lines.placed(poses[i]))
+    sheet.draw(if i % 2 == 0 { :orange } else { :blue }, decoration.color.placed(poses[i]))
+    sheet.draw(
+      :black,
+      lettering.text("{entrant.letter}: {entrant.firm}", standing_place(i) + point(0.0, 4.0), 2.8),
+    )
+  }
+
+  for i, line in ["Five firms.", "One staircase.", "They all say", "they measured."] {
+    sheet.draw(
+      :blue,
+      lettering.text(line, standing_place(5) + point(0.0, F64(i) * 8.0 - 58.0), 4.0),
+    )
+  }
+
+  titled(
+    sheet,
+    seed,
+    "the wardrobes",
+    "One for the whole table, on thick card. Cut on the red lines.",
+  )
+}
+
+fn standing_place(index: Int) -> Point {
+  point(41.0 + F64(index % 3) * 64.0, 148.0 + F64(index / 3) * 126.0)
 }
 
 const rule_lines: List<Text> = [

@@ -147,6 +147,9 @@ fn find_loser(
   none
 }
 
+// Three wardrobes have to fit across a page.
+const most_width = 60.0
+
 // A random wardrobe that suits, if one turns up.
 fn sketch(
   edit rng: Rng,
@@ -158,7 +161,7 @@ fn sketch(
   for _ in 0..most_sketches {
     style = Style.random(edit rng, cornice)
     wardrobe = Wardrobe { style, height: rng.between(shortest, tallest) }
-    if suits(wardrobe) { return wardrobe }
+    if width(wardrobe) <= most_width and suits(wardrobe) { return wardrobe }
   }
 
   none

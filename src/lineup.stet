@@ -1,0 +1,49 @@
+// The wardrobes as the players meet them: shuffled, lettered and hired out to rival firms.
+import random
+import ./race { Attempt, Race }
+
+pub data Entrant { letter: Text, firm: Text, attempt: Attempt, is_winner: Bool }
+
+pub const firms: List<Text> = [
+  "Heave & Ho",
+  "Lugg & Sons",
+  "Pivot Bros.",
+  "To Me, To You",
+  "Scuff & Scarper",
+  "Grunt & Daughter",
+  "Left A Bit Ltd",
+  "Dent & Deny",
+  "Mind The Paint",
+  "Budge & Nudge",
+  "Nearly There Co.",
+  "Van Winkle",
+  "Shove & Hope",
+  "Two Bad Backs",
+]
+
+const letters: List<Text> = ["A", "B", "C", "D", "E"]
+
+pub fn for_race(seed: Int, race: Race) -> List<Entrant> {
+  require race.losers.size == 4
+
+  // One entrant is marked as the winner. It's the race's, and each of the others is one of its
+  // losers.
+  claim result.size == 5 and result.count(entrant => entrant.is_winner) == 1
+  claim every entrant in result {
+    if entrant.is_winner {
+      identical(entrant.attempt, race.winner)
+    } else {
+      any loser in race.losers { identical(entrant.attempt, loser) }
+    }
+  }
+
+  var rng = random.stream(seed, 1)
+  hired = rng.sample(firms, 5)
+  var order = [0, 1, 2, 3, 4]
+  rng.shuffle(edit order)
+  List.filled_by(5, i => {
+    is_winner = order[i] == 4
+    attempt = if is_winner { race.winner } else { race.losers[order[i]] }
+    Entrant { letter: letters[i], firm: hired[i], attempt, is_winner }
+  })
+}

@@ -1,0 +1,42 @@
+import ./lettering
+import ./geometry { point }
+import ./route { Route }
+import ./stairs { Stairs }
+import ./wardrobe { Height, Style, Wardrobe }
+
+// Not a fair race, but each of its wardrobes has its own height.
+fn mock_race() -> Race {
+  var rng = random.new(0)
+  style = Style.random(edit rng, :crown)
+  attempts = [70, 71, 72, 73, 74].map(height => Attempt {
+    wardrobe: Wardrobe { style, height },
+    route: Route { poses: [] },
+  })
+
+  Race { stairs: Stairs.random(edit rng), winner: attempts[0], losers: copy attempts[1..] }
+}
+
+test "every wardrobe is entered once, with a firm of its own" (seed: u32) {
+  entrants = for_race(seed, mock_race())
+  expect entrants.map(entrant => Int(entrant.attempt.wardrobe.height)).sorted()
+    == [70, 71, 72, 73, 74]
+  expect Set.of(entrants.map(entrant => entrant.firm)).size == 5
+}
+
+test "the winner's letter gives nothing away" {
+  race = mock_race()
+  var wins = Map<Text, Int>()
+  for seed in 0..500 {
+    for entrant in for_race(seed, race) {
+      if entrant.is_winner { wins.increment(entrant.letter) }
+    }
+  }
+
+  expect wins.size == 5 and wins.all((_, count) => 70 < count < 130)
+}
+
+test "every firm's name can be lettered" {
+  for firm in firms {
+    expect not lettering.text(firm, point(0.0, 0.0), 3.0).strokes.is_empty()
+  }
+}
