@@ -1,6 +1,7 @@
 // went-up [SEED] [--out FOLDER]
 import cli
 import io
+import ./answer
 import ./lineup
 import ./pages
 import ./race { Race }
@@ -23,6 +24,7 @@ fn save_sheets(seed: Seed, folder: Path) {
     ("stairs", pages.floor(seed, race.stairs)),
     ("walls", pages.walls(seed, race.stairs)),
     ("wardrobes", pages.wardrobes(seed, entrants)),
+    ("answer", answer.sheet(seed, race.stairs, entrants)),
   ]
   for (name, sheet) in sheets {
     file_name = "{seed}-{name}.svg"

@@ -9,7 +9,7 @@ test "it saves a seed's sheets, and lists them" with scenarios {
   set_time_limit(300s)
   with_tool(() => {
     expect run_command("3 --out race")
-      == CommandResult { stdout: "3-stairs.svg\n3-walls.svg\n3-wardrobes.svg\n" }
+      == CommandResult { stdout: "3-stairs.svg\n3-walls.svg\n3-wardrobes.svg\n3-answer.svg\n" }
     expect read_file("race/3-walls.svg") is some(svg) and svg.contains(`id="cut"`)
     expect read_file("race/3-stairs.svg") is some(floor) and not floor.contains(`id="cut"`)
   })

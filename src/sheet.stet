@@ -13,7 +13,7 @@ pub const cut_clearance = 1.0
 pub table Pen | color: Str | width: Str {
   black       | "#1a1a1a"  | "0.35"
   blue        | "#2b6cb0"  | "0.25"
-  orange      | "#e07b00"  | "0.5"
+  orange      | "#e07b00"  | "0.35"
 }
 
 data Layer { pen: Pen, art: Art }

@@ -1,0 +1,46 @@
+import random
+import ./helpers
+import ./wardrobe { Style }
+
+test "a fan follows its route evenly, from end to end" {
+  way = Route { poses: [0.0, 13.0, 42.0].map(x => Pose { at: point(x, 0.0), angle: 0.0 }) }
+  xs = snapshots(way, rectangle(-1.0, -1.0, 1.0, 1.0), 10.0).map(pose => pose.at.x.round())
+  expect xs == [0.0, 10.0, 20.0, 30.0, 40.0, 42.0]
+}
+
+test "a starburst goes where the wardrobe touches the wall" {
+  stuck = Polygon { corners: [point(0.0, 0.0), point(9.0, 4.0), point(0.0, 8.0)] }
+  expect contact(stuck, rectangle(10.0, -50.0, 18.0, 50.0)) == point(9.0, 4.0)
+}
+
+test "the blame goes to the part that touches" {
+  var rng = random.new(1)
+  style = Style {
+    ..Style.random(edit rng, :crown),
+    front: :bowed,
+    width: 30.0,
+    bulge: 5.0,
+    pull: 9.0,
+    drawer_level: 1.0,
+  }
+
+  wardrobe = Wardrobe { style, height: 90 }
+  tip = point(wardrobe.drawer_reach() else 0.0, wardrobe.drawers_top())
+  parts = [tip, point(9.0, -45.0), point(9.0, 45.0), wardrobe.front_at(0.0), point(-15.0, 0.0)].map(
+    p => part_at(wardrobe, p)
+  )
+  expect parts == Part.all[..]
+}
+
+test "the directions name the end that leads" {
+  stairs = helpers.bare_turn()
+  start = Pose { at: point(25.0, 200.0), angle: 0.0 }
+  words = [0.25, -0.25].map(turns => {
+    way = Route { poses: [start, Pose { at: point(200.0, 25.0), angle: turns * tau }] }
+    directions(stairs, way).map(((_, line)) => line.trim()).join(" ")
+  })
+
+  expect words[0].contains("cornice first. 2. Wriggle")
+  expect words[1].contains("cornice first. 2. Duck")
+    and words[1].ends_with("Reverse out, feet first.")
+}
