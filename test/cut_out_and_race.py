@@ -1,0 +1,201 @@
+#!/usr/bin/env python3
+"""Checks the sheets that $PROGRAM saves, and races the shapes that their red lines would cut out.
+
+It shares no code or method with the program. Its arguments are the seeds to try.
+"""
+import math
+import os
+import re
+import subprocess
+import sys
+from concurrent.futures import ProcessPoolExecutor
+from xml.etree import ElementTree
+
+SVG = "{http://www.w3.org/2000/svg}"
+DOT = 0.5  # mm between the dots of the bitmaps that the race is run on
+ANGLES = 360
+
+
+def read_sheet(seed, name):
+    """Returns each layer's strokes, once it has checked that there's nothing but strokes."""
+    root = ElementTree.parse(f"sheets/{seed}-{name}.svg").getroot()
+    assert (root.get("width"), root.get("height"), root.get("viewBox")) == ("210mm", "297mm", "0 0 210 297")
+    assert root[0].tag == SVG + "title"
+    layers = {}
+    for group in root[1:]:
+        layer = group.get("id")
+        assert group.tag == SVG + "g" and group.get("fill") == "none" and layer not in layers
+        assert layer == "cut" or layer.startswith("decoration-")
+        layers[layer] = []
+        for path in group:
+            assert path.tag == SVG + "path" and list(path.attrib) == ["d"]
+            assert re.fullmatch(r"M[\d.]+ [\d.]+(L[\d.]+ [\d.]+)+" + "Z" * (layer == "cut"), path.get("d"))
+            stroke = [complex(float(x), float(y)) for x, y in re.findall(r"([\d.]+) ([\d.]+)", path.get("d"))]
+            assert all(9 <= p.real <= 201 and 9 <= p.imag <= 288 for p in stroke), "a stroke is off the page"
+            layers[layer].append(stroke)
+    assert len({group.get("stroke") for group in root[1:]}) == len(layers), "two layers share a pen"
+    return layers
+
+
+def edges(polygon):
+    return zip(polygon, polygon[1:] + polygon[:1])
+
+
+def along(pairs, spacing):
+    for a, b in pairs:
+        steps = math.ceil(abs(b - a) / spacing)
+        yield from (a + (b - a) * i / steps for i in range(steps))
+
+
+def crossings(polygon, y):
+    return sorted(a.real + (b.real - a.real) * (y - a.imag) / (b.imag - a.imag)
+                  for a, b in edges(polygon) if (a.imag > y) != (b.imag > y))
+
+
+def depth(polygon, p):
+    """How far inside the polygon p is. It's negative outside."""
+    nearest = min(abs(a + (b - a) * min(1, max(0, ((p - a) / (b - a)).real)) - p) for a, b in edges(polygon))
+    return nearest if sum(x > p.real for x in crossings(polygon, p.imag)) % 2 else -nearest
+
+
+def area(polygon):
+    return abs(sum((a.conjugate() * b).imag for a, b in edges(polygon))) / 2
+
+
+def corners(points):
+    xs, ys = [p.real for p in points], [p.imag for p in points]
+    return complex(min(xs), min(ys)), complex(max(xs), max(ys))
+
+
+def middle(points):
+    return sum(corners(points)) / 2
+
+
+def height(points):
+    low, high = corners(points)
+    return (high - low).imag
+
+
+def check_cuts_are_apart(layers):
+    """No other stroke, whether it decorates or cuts, comes within 1 mm of a cut."""
+    squares = {}
+    for index, cut in enumerate(layers["cut"]):
+        for p in along(edges(cut), 0.25):
+            for step in (x + y * 1j for x in (-1, 0, 1) for y in (-1, 0, 1)):
+                squares.setdefault(complex(p.real // 1, p.imag // 1) + step, []).append((index, p))
+    for layer, strokes in layers.items():
+        for own, stroke in enumerate(strokes):
+            for p in along(zip(stroke, stroke[1:]), 0.25):
+                for index, q in squares.get(complex(p.real // 1, p.imag // 1), []):
+                    assert abs(p - q) > 0.98 or (layer, own) == ("cut", index), f"{layer} is on a cut at {p}"
+
+
+def recut(polygon, extra):
+    """Points along the edge that scissors leave if they run `extra` mm outside the line."""
+    ring = [abs(extra) * 1j ** (k / 3) for k in range(12)]
+    points = [p + step for p in polygon for step in ring]
+    for a, b in edges(polygon):
+        normal = (b - a) / abs(b - a) * 1j * extra
+        points += [p + side for p in along([(a, b)], 0.7) for side in (normal, -normal)]
+    exact = [p for p in points if abs(depth(polygon, p) + extra) < 0.02]
+    return list({complex(p.real // 0.7, p.imag // 0.7): p for p in exact}.values())
+
+
+def gets_through(walls, polygon, extra):
+    """Tries every position and angle. Each bitmap is one big number, with a bit for each position."""
+    columns = int(280 / DOT)
+
+    def bit(p):
+        return round(p.imag / DOT) * columns + round(p.real / DOT)
+
+    def bitmap(shape):
+        bits = 0
+        for row in range(int(297 / DOT)):
+            xs = [math.ceil(x / DOT) for x in crossings(shape, row * DOT)]
+            for left, right in zip(xs[::2], xs[1::2]):
+                bits |= ((1 << right - left) - 1) << row * columns + left
+        return bits
+
+    # Each wall's outline goes along its face and then comes back behind it.
+    inner, outer = walls
+    inner_face, outer_face = inner[-1:] + inner[:-4], outer[:-6]
+    ends = sorted(((inner_face[i], outer_face[i]) for i in (0, -1)), key=lambda end: -sum(end).imag)
+    start, finish = (sum({1 << bit(p) for p in along([end], 0.2)}) for end in ends)
+    floor = bitmap(inner_face + outer_face[::-1]) | start | finish
+    solid = bitmap(inner) | bitmap(outer)
+
+    center = max((middle(polygon) + x for x in range(-20, 21)), key=lambda p: depth(polygon, p))
+    rim = [p - center for p in recut(polygon, extra)]
+    free = []
+    for angle in range(ANGLES):
+        blocked = 0
+        for offset in {bit(p * 1j ** (4 * angle / ANGLES)) for p in rim}:
+            blocked |= solid >> offset if offset >= 0 else solid << -offset
+        free.append(floor & ~blocked)
+
+    reached = [bits & start for bits in free]
+    fresh = reached[:]
+    assert any(reached), "it doesn't even fit on the stairs"
+    while any(fresh):
+        if any(bits & finish for bits in fresh if bits):
+            return True
+        spread = [bits << 1 | bits >> 1 | bits << columns | bits >> columns | fresh[i - 1] | fresh[(i + 1) % ANGLES]
+                  for i, bits in enumerate(fresh)]
+        for i, bits in enumerate(spread):
+            fresh[i] = bits and bits & free[i] & ~reached[i]
+            if fresh[i]:
+                reached[i] |= fresh[i]
+    return False
+
+
+def first_letter(strokes, center, half_width, size):
+    """The shape of the first letter of the line of text that's centered there, on the font's grid."""
+    line = [s for s in strokes
+            if all(abs((p - center).real) < half_width and abs((p - center).imag) < size * 0.7 for p in s)]
+    origin = complex(min(p.real for s in line for p in s), center.imag)
+    shapes = [[(p - origin) * 6 / size for p in s] for s in line]
+    return [[(round(p.real), round(p.imag)) for p in s] for s in shapes if all(p.real < 4.2 for p in s)]
+
+
+def check_answer(answer, wardrobes, walls, winner):
+    """The answer names the winner, and its fan is of that wardrobe and keeps off the walls."""
+    foot = complex(middle(winner).real, corners(winner)[1].imag + 4)
+    named = first_letter(answer["decoration-black"], 169 + 208j, 32, 6)
+    assert named and named == first_letter(wardrobes["decoration-black"], foot, 31, 2.8), "it names a loser"
+
+    # These are the winner's outlines that nothing hides, back at full size.
+    fan = [[(p - (73 + 114.5j)) / 0.63 + middle(walls[0] + walls[1]) for p in stroke[:-1]]
+           for stroke in answer["decoration-blue"] + answer["decoration-orange"]
+           if stroke[0] == stroke[-1] and all(p.real < 135 and 33 < p.imag < 196 for p in stroke)]
+    assert fan
+    for outline in fan:
+        assert abs(area(outline) / area(winner) - 1) < 0.002, "the fan is of another wardrobe"
+        assert all(depth(wall, p) < -1.45 for wall in walls for p in outline), "the fan is too near a wall"
+
+
+def check_seed(seed):
+    subprocess.run([os.environ["PROGRAM"], seed, "--out", "sheets"], check=True, stdout=subprocess.DEVNULL)
+    floor, wall_sheet, wardrobes, answer = (read_sheet(seed, n) for n in ("stairs", "walls", "wardrobes", "answer"))
+    assert "cut" not in floor and "cut" not in answer
+    check_cuts_are_apart(wall_sheet)
+    check_cuts_are_apart(wardrobes)
+    walls, pieces = wall_sheet["cut"], wardrobes["cut"]
+    assert len(walls) == 2 and len(pieces) == 5
+    assert all(wall + wall[:1] in floor["decoration-black"] for wall in walls), "the glue guide is wrong"
+
+    # The bitmaps' dots use up to 0.5 mm of the winner's 1.5 mm.
+    face_down = [[-p.conjugate() for p in piece] for piece in pieces]
+    with ProcessPoolExecutor(4) as pool:
+        too_small = list(pool.map(gets_through, [walls] * 10, pieces + face_down, [-1.5] * 10))
+    possible = [piece for i, piece in enumerate(pieces) if too_small[i] or too_small[i + 5]]
+    assert len(possible) == 1, f"{len(possible)} wardrobes get through if they're cut too small"
+    winner = possible[0]
+    assert gets_through(walls, winner, 1.0), "the winner jams if it's cut too big"
+    assert any(area(piece) < area(winner) and height(piece) < height(winner) for piece in pieces)
+    check_answer(answer, wardrobes, walls, winner)
+
+
+if __name__ == "__main__":
+    for each in sys.argv[1:] or ["3"]:
+        print(f"seed {each}", flush=True)
+        check_seed(each)
