@@ -48,13 +48,21 @@ type Role =
   | beanpole  // It's about as slim as the winner, but too tall.
   | rival     // It's about as tall as the winner, but sticks out too far.
 
+fn Role.suits(self, wardrobe: Wardrobe, winner: Wardrobe) -> Bool {
+  match self {
+    :runt => is_plainly_smaller(wardrobe, winner)
+    // A winner's drawer is never far out, so it would stand out if most losers' were.
+    :beanpole | :rival => (wardrobe.style.pull else 0.0) <= 10.0
+  }
+}
+
 // Most staircases have a race, and this gives up on the others.
 fn propose(edit rng: Rng) -> Race? {
   stairs = Stairs.random(edit rng)
   field = Field(stairs.walls)
   cornices = rng.sample(Cornice.all, 5)
 
-  // A winner that swings straight around is harder to cast, so these odds end up at about 1 in 8.
+  // A winner that swings straight around is harder to cast, so these odds end up at about 1 in 10.
   wants_reverse = rng.chance(0.75)
   winner = try find_winner(edit rng, stairs, field, cornices[4], wants_reverse)
 
@@ -132,10 +140,7 @@ fn find_loser(
       cornice,
       min(shortest, most_height),
       min(tallest, most_height),
-      each => {
-        is_about(each, first_width + F64(trial))
-          and (role != :runt or is_plainly_smaller(each, winner))
-      },
+      each => is_about(each, first_width + F64(trial)) and role.suits(each, winner),
     ) else continue
     outline = wardrobe.outline()
     if jam.always_jams(stairs, field, outline)

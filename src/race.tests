@@ -39,3 +39,13 @@ test "a wardrobe is plainly smaller only if it's shorter and has less paper" {
     tall,
   )
 }
+
+test "the winner usually reverses" {
+  set_time_limit(600s)
+  reversing = [10, 11, 12, 13, 14].count(seed => {
+    race = Race.for_seed(seed)
+    race.winner.route.reverses(race.stairs)
+  })
+
+  expect reversing >= 3
+}
