@@ -12,3 +12,12 @@
 4. The answer tells the truth: it names that winner, no outline in it passes through a wall, and each loser ends up wedged.
 5. My plotter can draw all of it: there are only pen strokes, all on the page, and decoration never shares a layer with a cutting line or touches one.
 6. A seed always gives the same sheets, so everyone races on the same stairs.
+
+## Other rules
+- A race has five wardrobes, each with a different cornice and a different firm.
+- Every loser fits onto the stairs, and gets its nose past the post before it wedges.
+- The doorway leads to a dead-end room across the outer corner. The radiator always faces the post.
+- The answer shows each loser's farthest attempt face up, which isn't the only place where it can stick.
+- Sheets that are already in the folder under the same names are replaced.
+- It exits with 2 for a bad command line, and with 1 if it can't save a sheet.
+- A seed's race may change from one version of the program to the next, so plot a whole set with one version.
