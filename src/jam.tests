@@ -14,6 +14,23 @@ test "a plank that's 1.2 mm bigger than that all round is a jam" {
   expect always_jams(stairs, Field(stairs.walls), plank(35.0 + 5.4, longest + 5.4))
 }
 
+test "a shape that only jams one side up isn't called a jam" {
+  var rng = random.new(4)
+  stairs = Stairs.random(edit rng)
+  field = Field(stairs.walls)
+  corners = [
+    (-13.0, -45.0),
+    (39.0, -45.0),
+    (39.0, -33.0),
+    (13.0, -33.0),
+    (13.0, 45.0),
+    (-13.0, 45.0),
+  ]
+  flag = Polygon { corners: corners.map(((x, y)) => point(x, y)) }
+  expect jams_this_side_up(stairs, field, flag)
+  expect not always_jams(stairs, field, flag) and not always_jams(stairs, field, flag.flipped())
+}
+
 test "a closed box has no pose that the trimmed wardrobe fits in" {
   stairs = bare_turn()
   field = Field(stairs.walls)
