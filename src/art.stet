@@ -74,10 +74,10 @@ pub fn Art.trimmed(self, room: fn(Point) -> F64) -> Art {
   kept
 }
 
-// Keeps a stroke unless it has shrunk to a dot.
+// Keeps a stroke unless it has shrunk to a speck, which a pen would draw as a blot.
 fn Art.finish(edit self, take run: List<Point>) {
   run.dedup()
-  if run.size >= 2 { @path(run) }
+  if run.any(p => distance(p, run[0]) >= 0.1) { @path(run) }
 }
 
 // Rubs out what an opaque shape would hide, with a thin halo around it.

@@ -25,6 +25,12 @@ test "trimming leaves nothing outside" (ends: List<(i8, i8)>) {
   }
 }
 
+test "a stroke that barely peeks out leaves no speck" {
+  var art = Art {}
+  art.path([point(0.0, 0.0), point(5.0, 0.0), point(5.004, 0.0)])
+  expect art.behind(rectangle(-5.0, -5.0, 4.999, 5.0), 0.0).strokes.is_empty()
+}
+
 test "trimming leaves alone what's clear" {
   var art = Art {}
   art.circle(point(0.0, 0.0), 3.0)
