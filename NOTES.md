@@ -2,7 +2,7 @@
 
 ## Open questions about the spec
 - **How much is "ordinary scissor work"?** We take 1.5 mm all round, for the wardrobe's cut, the wall's cut and the gluing together.
-- **What is "the smallest"?** We read it every way at once: some loser has less paper than the winner, is shorter, and fits in a smaller rectangle.
+- **What is "the smallest"?** We go by paper and by height: some loser has less paper than the winner, and is shorter too. That loser is wider, because something has to stop it.
 - **Is face down still "lying flat"?** We say yes, so the losers have to jam face down too. The winner only has to get through face up.
 - **What is a "reverse into the doorway"?** We take it as a three-point turn: one end goes into the doorway, and the other end leads from there on.
 
