@@ -75,17 +75,32 @@ inline fn Field.at(self, p: Point) -> F64 {
 // The gap between some discs and the walls, or if it's negative, the deepest that one sinks in.
 // Callers only care about gaps below some `limit`, and get that limit for any other.
 pub fn Field.gap(self, clusters: [Cluster], pose: Pose, limit: F64) -> F64 {
+  // It never makes a collision up, which could pass a second winner off as a loser.
+  claim identical(result, limit) or @is_gap_of_a_disc(clusters, pose, result)
+
   turn = direction(pose.angle)
   var least = limit
   for cluster in clusters {
+    invariant identical(least, limit) or @is_gap_of_a_disc(clusters, pose, least)
+
     if @gap_to(cluster.around, pose.at, turn) >= least { continue }
     for disc in cluster.discs {
+      invariant identical(least, limit) or @is_gap_of_a_disc(clusters, pose, least)
+
       gap = @gap_to(disc, pose.at, turn)
       if gap < least { least = gap }
     }
   }
 
   least
+}
+
+pub spec fn Field.is_gap_of_a_disc(self, clusters: [Cluster], pose: Pose, gap: F64) -> Bool {
+  any cluster in clusters {
+    any disc in cluster.discs {
+      identical(gap, @at(disc.center.rotate(direction(pose.angle)) + pose.at) - disc.radius)
+    }
+  }
 }
 
 inline fn Field.gap_to(self, disc: Disc, at: Point, turn: Point) -> F64 {

@@ -104,6 +104,12 @@ pub fn Polygon.placed(self, pose: Pose) -> Polygon { Polygon { corners: pose.pla
 
 // The same piece of paper, face down.
 pub fn Polygon.flipped(self) -> Polygon {
+  claim result.corners.size == @corners.size
+  claim every i, p in result.corners {
+    identical(p.x, -@corners[@corners.size - 1 - i].x)
+      and identical(p.y, @corners[@corners.size - 1 - i].y)
+  }
+
   Polygon { corners: @corners.reversed().map(p => point(-p.x, p.y)) }
 }
 

@@ -24,17 +24,30 @@ pub fn always_jams(stairs: Stairs, field: Field, outline: Polygon) -> Bool {
   // The origin has to be a part that can't be trimmed off, so that it stays between the walls.
   require outline.depth(point(0.0, 0.0)) > margin
 
+  claim if result { is_shut_in(stairs, field, outline) }
+  claim if result { is_shut_in(stairs, field, outline.flipped()) }
+
   jams_this_side_up(stairs, field, outline) and jams_this_side_up(stairs, field, outline.flipped())
 }
 
+// No walk through open boxes leads from the lower gate to the upper one.
+pub spec fn is_shut_in(stairs: Stairs, field: Field, outline: Polygon) -> Bool {
+  maze.has_no_way_through(Boxes(stairs, field, outline), cells_on_gate(stairs))
+}
+
 fn jams_this_side_up(stairs: Stairs, field: Field, outline: Polygon) -> Bool {
-  // A smaller disc might be trimmed off altogether.
-  discs = inscribed_discs(outline).filter(disc => disc.radius >= margin)
-  boxes = Boxes { stairs, field, clusters: clustered(discs), radius: outline.radius() }
-  maze.explore(boxes, cells_on_gate(stairs)).goal is none
+  claim if result { is_shut_in(stairs, field, outline) }
+
+  maze.explore(Boxes(stairs, field, outline), cells_on_gate(stairs)).goal is none
 }
 
 data Boxes { stairs: read Stairs, field: read Field, clusters: List<Cluster>, radius: F64 }
+
+fn Boxes.new(stairs: Stairs, field: Field, outline: Polygon) -> Boxes {
+  // A smaller disc might be trimmed off altogether.
+  discs = inscribed_discs(outline).filter(disc => disc.radius >= margin)
+  Boxes { stairs, field, clusters: clustered(discs), radius: outline.radius() }
+}
 
 Boxes is Maze {
   fn turns(self) -> Int { cell_turns }
@@ -76,6 +89,11 @@ fn Boxes.is_blocked(self, center: Pose, scale: F64, splits: Int) -> Bool {
 
 // Every cell that the lower gate passes through, and a few beside those.
 fn cells_on_gate(stairs: Stairs) -> List<Cell> {
+  // Either end may go first: a place that's tried at all is tried at every angle.
+  claim every cell in result {
+    every turn in 0..cell_turns { result.has(Cell { ..cell, turn }) }
+  }
+
   flight = stairs.lower
   around = geometry.steps_to_cover(flight.width, cell_width)
   center = flight.at(gate, 0.0) / cell_width
