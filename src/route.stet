@@ -1,8 +1,10 @@
 // Finds how a wardrobe gets through the stairs, or how far it gets. A search on estimates proposes
 // a route, and exact geometry decides.
+part route_rules
+
 import math { pi, tau }
 import ./clearance { Cluster, Field, clustered, inscribed_discs, margin }
-import ./geometry { Point, Polygon, Pose, direction, point, steps_to_cover }
+import ./geometry { Point, Polygon, Pose, Segment, direction, point, steps_to_cover }
 import ./maze { Cell, Maze }
 import ./stairs { Patch, Stairs }
 
@@ -14,6 +16,8 @@ pub fn Route.end(self) -> Pose { @poses[@poses.size - 1] }
 
 // Whether it starts wholly below the stairs and ends wholly above them, with the margin to spare.
 pub fn Route.gets_through(self, stairs: Stairs, outline: Polygon) -> Bool {
+  claim if result { @is_way_up(stairs, outline) }
+
   is_outside(stairs.lower, outline, @start())
     and is_outside(stairs.upper, outline, @end())
     and @keeps_clear(stairs, outline, margin)
@@ -25,27 +29,46 @@ fn is_outside(flight: Patch, outline: Polygon, pose: Pose) -> Bool {
 }
 
 // Whether it crosses the turn between the post and the back of the room, and doesn't go around the
-// outside of the walls.
+// outside of the walls. Crossing back undoes a crossing.
 fn Route.stays_in_channel(self, stairs: Stairs) -> Bool {
-  turn = geometry.Segment { from: stairs.post, to: stairs.room.at(stairs.room.length, 0.0) }
-  any i in 1..@poses.size {
-    turn.crosses(geometry.Segment { from: @poses[i - 1].at, to: @poses[i].at })
+  claim result == (@times_across_turn(stairs, @poses.size) % 2 == 1)
+
+  turn = Segment { from: stairs.post, to: stairs.room.at(stairs.room.length, 0.0) }
+  var is_across = false
+  for i in 1..@poses.size {
+    invariant is_across == (@times_across_turn(stairs, i) % 2 == 1)
+
+    if turn.crosses(Segment { from: @poses[i - 1].at, to: @poses[i].at }) {
+      is_across = not is_across
+    }
   }
+
+  is_across
 }
 
-// Whether the wardrobe stays more than `gap` from the walls at every moment. No part of it can use
-// up its spare room without traveling that far, so the check strides by that much.
+// Whether the wardrobe stays more than `gap` from the walls at every moment.
 pub fn Route.keeps_clear(self, stairs: Stairs, outline: Polygon, gap: F64) -> Bool {
-  radius = outline.radius()
-  for i in 1..@poses.size {
-    (from, to) = (@poses[i - 1], @poses[i])
-    length = from.travel_to(to, radius)
-    var done = 0.0
-    while done < length {
-      spare = stairs.gap_to(outline.placed(from.mix(to, done / length))) - gap
-      if spare < 0.05 { return false }
-      done += spare - 0.02  // This leaves a little for the SVG's rounding.
-    }
+  claim if result { @has_room(stairs, outline, gap) }
+
+  stairs.gap_to(outline.placed(@start())) > gap
+    and every i in 1..@poses.size { sweeps_clear(stairs, outline, @poses[i - 1], @poses[i], gap) }
+}
+
+// No part of the wardrobe can use up its spare room without traveling that far, so the check
+// strides by that much.
+fn sweeps_clear(stairs: Stairs, outline: Polygon, from: Pose, to: Pose, gap: F64) -> Bool {
+  claim if result {
+    is_measured_up_to(from.travel_to(to, outline.radius()), stairs, outline, from, to, gap)
+  }
+
+  length = from.travel_to(to, outline.radius())
+  var done = 0.0
+  while done < length {
+    invariant done >= 0.0 and is_measured_up_to(done, stairs, outline, from, to, gap)
+
+    spare = stairs.gap_to(outline.placed(from.mix(to, done / length))) - gap
+    if not (spare >= 0.05) { return false }  // A NaN would end the loop, so it fails here too.
+    done += spare - 0.02                     // This leaves a little for the SVG's rounding.
   }
 
   true
@@ -63,7 +86,7 @@ pub fn is_top_first(pose: Pose, heading: Point) -> Bool {
 
 // A route through the stairs, if the search finds one.
 pub fn way_through(stairs: Stairs, field: Field, outline: Polygon) -> Route? {
-  claim if result is some(found) { found.gets_through(stairs, outline) }
+  claim if result is some(found) { found.is_way_up(stairs, outline) }
 
   grid = Grid(stairs, field, outline, margin)
   search = maze.explore(grid, grid.starts())
@@ -73,7 +96,7 @@ pub fn way_through(stairs: Stairs, field: Field, outline: Polygon) -> Route? {
 
 // The route that gets farthest up the stairs, if that ends wedged on the turn.
 pub fn best_attempt(stairs: Stairs, field: Field, outline: Polygon) -> Route? {
-  claim if result is some(found) { found.wedges(stairs, outline) }
+  claim if result is some(found) { found.ends_wedged(stairs, outline) }
 
   grid = Grid(stairs, field, outline, 0.0)
   search = maze.explore(grid, grid.starts())
@@ -88,6 +111,8 @@ pub const touching = 2.0
 // Whether it comes from below the stairs without passing through a wall, and ends with its nose
 // well past the post and a wall touching it on each side.
 pub fn Route.wedges(self, stairs: Stairs, outline: Polygon) -> Bool {
+  claim if result { @ends_wedged(stairs, outline) }
+
   stuck = outline.placed(@end())
   is_outside(stairs.lower, outline, @start())
     and stuck.corners.any(p => stairs.lower.forward_of(p) > stairs.lower.length + 5.0)

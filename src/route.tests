@@ -53,3 +53,40 @@ test "the exact check sees a corner that hits the wall halfway through a spin" {
   expect spin.keeps_clear(bare_turn(), plank(20.0, 45.0), 0.0)
   expect not spin.keeps_clear(bare_turn(), plank(20.0, 46.0), 0.0)
 }
+
+test "a route that visits the turn, backs out and goes around the outside doesn't get through" {
+  visit = [(25.0, 175.0), (25.0, 20.0), (25.0, 175.0), (175.0, 175.0), (175.0, 25.0)]
+  expect slide(visit).keeps_clear(bare_turn(), plank(20.0, 20.0), 1.5)
+  expect not slide(visit).gets_through(bare_turn(), plank(20.0, 20.0))
+}
+
+test "standing still in a wall isn't keeping clear" {
+  still = slide(List.filled(each(1, 2), (50.0, 100.0)))
+  expect not still.keeps_clear(bare_turn(), plank(20.0, 20.0), 0.0)
+}
+
+test "an attempt only wedges if it meets each condition" {
+  // Upright, this tee fits the lower flight with 1 mm on each side of its bar, which trails.
+  corners = [
+    (-5.0, -40.0),
+    (5.0, -40.0),
+    (5.0, 0.0),
+    (24.0, 0.0),
+    (24.0, 9.0),
+    (-24.0, 9.0),
+    (-24.0, 0.0),
+    (-5.0, 0.0),
+  ]
+  tee = Polygon { corners: corners.map(((x, y)) => point(x, y)) }
+  expect slide([(25.0, 205.0), (25.0, 60.0)]).wedges(bare_turn(), tee)
+  cheat = each(
+    slide([(25.0, 195.0), (25.0, 60.0)]),                 // It has a head start.
+    slide([(25.0, 205.0), (25.0, 86.0)]),                 // Its nose is only 4 mm past the post.
+    slide([(25.0, 205.0), (26.5, 100.0), (25.0, 60.0)]),  // It dips into a wall.
+  )
+  expect not cheat.wedges(bare_turn(), tee)
+
+  // This touches one wall, and is 2.5 mm from the other.
+  x = each(24.0, 26.0)
+  expect not slide([(x, 205.0), (x, 60.0)]).wedges(bare_turn(), plank(47.0, 80.0))
+}
