@@ -37,6 +37,17 @@ pub fn for_race(seed: Int, race: Race) -> List<Entrant> {
     }
   }
 
+  // No loser is left out, and no two entrants can be mistaken for each other.
+  claim every loser in race.losers {
+    any entrant in result { not entrant.is_winner and identical(entrant.attempt, loser) }
+  }
+
+  claim every i in 0..5 {
+    every j in 0..i {
+      result[i].letter != result[j].letter and result[i].firm != result[j].firm
+    }
+  }
+
   var rng = random.stream(seed, 1)
   hired = rng.sample(firms, 5)
   var order = [0, 1, 2, 3, 4]

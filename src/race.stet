@@ -14,8 +14,36 @@ pub data Attempt { wardrobe: Wardrobe, route: Route }
 
 pub data Race { stairs: Stairs, winner: Attempt, losers: List<Attempt> }
 
+// The next three are rules 1 to 4 of NOTES.md, as far as they're about the race. They don't call
+// is_fair or its checks, so that weakening one of those breaks a proof.
+pub spec fn Race.winner_goes_up(self) -> Bool {
+  @winner.route.is_way_up(@stairs, @winner.wardrobe.outline())
+}
+
+pub spec fn Race.four_others_stick(self) -> Bool {
+  @losers.size == 4 and every loser in @losers { sticks(@stairs, Field(@stairs.walls), loser) }
+}
+
+pub spec fn Race.winner_is_not_smallest(self) -> Bool {
+  any loser in @losers {
+    loser.wardrobe.height + 6 <= @winner.wardrobe.height
+      and loser.wardrobe.outline().area() <= 0.95 * @winner.wardrobe.outline().area()
+  }
+}
+
+spec fn sticks(stairs: Stairs, field: Field, loser: Attempt) -> Bool {
+  outline = loser.wardrobe.outline()
+  jam.is_shut_in(stairs, field, outline)
+    and jam.is_shut_in(stairs, field, outline.flipped())
+    and loser.route.ends_wedged(stairs, outline)
+}
+
 // The winner gets through, the four others jam, and one of those is smaller than the winner.
 pub fn Race.is_fair(self) -> Bool {
+  claim if result {
+    @winner_goes_up() and @four_others_stick() and @winner_is_not_smallest()
+  }
+
   field = Field(@stairs.walls)
   @winner.route.gets_through(@stairs, @winner.wardrobe.outline())
     and @losers.size == 4
@@ -24,6 +52,8 @@ pub fn Race.is_fair(self) -> Bool {
 }
 
 fn loses(stairs: Stairs, field: Field, loser: Attempt) -> Bool {
+  claim if result { sticks(stairs, field, loser) }
+
   outline = loser.wardrobe.outline()
   loser.route.wedges(stairs, outline) and jam.always_jams(stairs, field, outline)
 }
@@ -35,6 +65,9 @@ fn is_plainly_smaller(one: Wardrobe, other: Wardrobe) -> Bool {
 
 pub fn Race.for_seed(seed: Int) -> Race {
   claim result.is_fair()
+  claim result.winner_goes_up()
+  claim result.four_others_stick()
+  claim result.winner_is_not_smallest()
 
   var rng = random.new(seed)
   loop {
