@@ -4,7 +4,7 @@
 - **How much is "ordinary scissor work"?** We take 1.5 mm all round, for the wardrobe's cut, the wall's cut and the gluing together.
 - **What is "the smallest"?** We go by paper and by height: some loser has less paper than the winner, and is shorter too. That loser is wider, because something has to stop it.
 - **Is face down still "lying flat"?** We say yes, so the losers have to jam face down too. The winner only has to get through face up.
-- **What is a "reverse into the doorway"?** We take it as a three-point turn: one end goes into the doorway, and the other end leads from there on.
+- **What is a "reverse into the doorway"?** We take it as a three-point turn: the end that leads goes over 20 mm past the threshold, and the other end leads from there on.
 
 ## Rules that must always hold
 1. One wardrobe can be slid from the bottom of the stairs to the top, even if I cut it 1.5 mm too big all round.
@@ -18,6 +18,7 @@
 - A race has five wardrobes, each with a different cornice and a different firm.
 - Every loser fits onto the stairs, and gets its nose past the post before it wedges.
 - The doorway leads to a dead-end room across the outer corner. The radiator always faces the post.
+- A winner either reverses in the doorway or keeps the same end first all the way. One that keeps going may still swing its tail over the threshold.
 - The answer shows each loser's farthest attempt face up, which isn't the only place where it can stick.
 - Sheets that are already in the folder under the same names are replaced.
 - It exits with 2 for a bad command line, and with 1 if it can't save a sheet.

@@ -89,7 +89,9 @@ fn directions(stairs: Stairs, way: Route) -> List<(Pen, Text)> {
   }
 
   var lines: List<(Pen, Text)> = [(:blue, "1. Face up, and"), (:blue, "   {leading} first.")]
-  if way.reverses(stairs) {
+
+  // A fair race's winner only swaps ends in the doorway.
+  if way.swaps_ends(stairs) {
     lines.extend([(:black, "2. Duck into"), (:black, "   the doorway.")])
     lines.extend([(:orange, "3. Reverse out,"), (:orange, "   {trailing} first.")])
   } else {

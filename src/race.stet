@@ -12,6 +12,8 @@ import ./wardrobe { Cornice, Height, Style, Wardrobe, least_height, most_height 
 // A wardrobe, and how it gets through or gets stuck.
 pub data Attempt { wardrobe: Wardrobe, route: Route }
 
+fn Attempt.reverses(self, stairs: Stairs) -> Bool { @route.reverses(stairs, @wardrobe.outline()) }
+
 pub data Race { stairs: Stairs, winner: Attempt, losers: List<Attempt> }
 
 // The next three are rules 1 to 4 of NOTES.md, as far as they're about the race. They don't call
@@ -38,7 +40,8 @@ spec fn sticks(stairs: Stairs, field: Field, loser: Attempt) -> Bool {
     and loser.route.ends_wedged(stairs, outline)
 }
 
-// The winner gets through, the four others jam, and one of those is smaller than the winner.
+// The winner gets through, the four others jam, and one of those is smaller than the winner. The
+// answer has no directions for a winner that swaps ends outside the doorway, so that's refused.
 pub fn Race.is_fair(self) -> Bool {
   claim if result {
     @winner_goes_up() and @four_others_stick() and @winner_is_not_smallest()
@@ -46,6 +49,7 @@ pub fn Race.is_fair(self) -> Bool {
 
   field = Field(@stairs.walls)
   @winner.route.gets_through(@stairs, @winner.wardrobe.outline())
+    and (not @winner.route.swaps_ends(@stairs) or @winner.reverses(@stairs))
     and @losers.size == 4
     and @losers.any(loser => is_plainly_smaller(loser.wardrobe, @winner.wardrobe))
     and parallel.map(@losers, loser => loses(@stairs, field, loser)).all(it_loses => it_loses)
@@ -68,6 +72,9 @@ pub fn Race.for_seed(seed: Int) -> Race {
   claim result.winner_goes_up()
   claim result.four_others_stick()
   claim result.winner_is_not_smallest()
+  claim if result.winner.route.swaps_ends(result.stairs) {
+    result.winner.route.reverses(result.stairs, result.winner.wardrobe.outline())
+  }
 
   var rng = random.new(seed)
   loop {
@@ -134,7 +141,7 @@ fn find_winner(
     wardrobe =
       sketch(edit rng, cornice, height, height, each => is_about(each, least_width)) else continue
     tallest = tallest_to_get_through(stairs, field, wardrobe) else continue
-    if tallest.route.reverses(stairs) == wants_reverse { return tallest }
+    if tallest.reverses(stairs) == wants_reverse { return tallest }
   }
 
   none

@@ -1,3 +1,6 @@
+import math { pi }
+import ./geometry { Pose }
+
 // Finding a race takes seconds, so one test makes one and tries everything on it. The scripts in
 // test/ and slow/ play other seeds' sheets.
 test "a seed's race is fair, and stops being fair if it's tampered with" {
@@ -8,7 +11,7 @@ test "a seed's race is fair, and stops being fair if it's tampered with" {
   expect Set.of(cornices).size == 5
 
   // The winner's reverse takes it well into the room.
-  expect winner.route.reverses(stairs)
+  expect winner.reverses(stairs)
   expect winner.route.poses.any(pose => {
     winner.wardrobe.outline().placed(pose).corners.any(p => stairs.room.forward_of(p) > 20.0)
   })
@@ -16,6 +19,11 @@ test "a seed's race is fair, and stops being fair if it's tampered with" {
   expect not Race { ..race, winner: losers[1] }.is_fair()
   expect not Race { ..race, winner: Attempt { ..winner, wardrobe: losers[1].wardrobe } }.is_fair()
   expect not Race { ..race, losers: [losers[1], losers[1], losers[1], losers[1]] }.is_fair()
+  expect not Race { ..race, losers: copy losers[..3] }.is_fair()
+
+  // A loser that jams is refused if its attempt stops short.
+  idle = Attempt { ..losers[3], route: Route { poses: [losers[3].route.start()] } }
+  expect not Race { ..race, losers: losers[..3] + [idle] }.is_fair()
 
   // A second wardrobe that could get through is refused, even if its attempt ends against the
   // walls.
@@ -40,12 +48,35 @@ test "a wardrobe is plainly smaller only if it's shorter and has less paper" {
   )
 }
 
-test "the winner usually reverses" {
-  set_time_limit(600s)
-  reversing = [10, 11, 12, 13, 14].count(seed => {
-    race = Race.for_seed(seed)
-    race.winner.route.reverses(race.stairs)
-  })
+test "a winner that swaps ends outside the doorway is refused" {
+  set_time_limit(300s)
+  var race = Race.for_seed(6)
+  expect not race.winner.route.swaps_ends(race.stairs)
 
-  expect reversing >= 3
+  // It spins on the table, once it's well clear of the top of the stairs.
+  beyond = Pose { ..race.winner.route.end(), at: race.stairs.upper.at(-150.0, 0.0) }
+  race.winner.route.poses.extend([beyond, Pose { ..beyond, angle: beyond.angle + pi }])
+  expect race.winner.route.gets_through(race.stairs, race.winner.wardrobe.outline())
+  expect not race.is_fair()
+}
+
+test "about nine winners in ten reverse, and just those lead into the room" {
+  set_time_limit(1200s)
+  var reversing = 0
+  for seed in 0..20 {
+    Race { stairs, winner, .. } = Race.for_seed(seed)
+    (wardrobe, way) = (winner.wardrobe, winner.route)
+    corners = wardrobe.outline().corners
+    ends = [
+      corners.filter(p => p.y < wardrobe.body_top()),
+      corners.filter(p => p.y > wardrobe.body_bottom()),
+    ]
+    leading = ends.max_by(end => stairs.lower.forward_of(way.start().place(end)[0]))
+      else panic("it has no ends")
+    goes_in = way.poses.any(pose => pose.place(leading).any(p => stairs.room.forward_of(p) > 20.0))
+    expect winner.reverses(stairs) == goes_in and way.swaps_ends(stairs) == goes_in
+    if goes_in { reversing += 1 }
+  }
+
+  expect 16 <= reversing <= 19
 }

@@ -74,9 +74,21 @@ fn sweeps_clear(stairs: Stairs, outline: Polygon, from: Pose, to: Pose, gap: F64
   true
 }
 
-// Whether the end that led up the lower flight trails along the upper one, as after a three-point
-// turn.
-pub fn Route.reverses(self, stairs: Stairs) -> Bool {
+// Whether it's a three-point turn: the end that leads goes into the doorway, and then trails.
+pub fn Route.reverses(self, stairs: Stairs, outline: Polygon) -> Bool {
+  forward = if is_top_first(@start(), stairs.lower.ahead) { -1.0 } else { 1.0 }
+  quarter = outline.bounds().extent().y / 4.0
+  nose = outline.corners.filter(p => p.y * forward > quarter)
+  @swaps_ends(stairs)
+    and @poses.any(pose => pose.place(nose).any(p => is_well_inside(stairs.room, p)))
+}
+
+fn is_well_inside(room: Patch, p: Point) -> Bool {
+  room.forward_of(p) > 20.0 and room.outline().contains(p)
+}
+
+// Whether the end that led up the lower flight trails along the upper one.
+pub fn Route.swaps_ends(self, stairs: Stairs) -> Bool {
   is_top_first(@start(), stairs.lower.ahead) != is_top_first(@end(), -stairs.upper.ahead)
 }
 

@@ -8,7 +8,7 @@ test "a plank gets around with room to spare, but not with less than the margin"
   stairs = bare_turn()
   field = Field(stairs.walls)
   expect way_through(stairs, field, plank(24.0, longest - 6.0)) is some(found)
-    and not found.reverses(stairs)
+    and not found.swaps_ends(stairs)
   expect way_through(stairs, field, plank(27.2, longest - 2.8)) is none
 }
 
@@ -16,7 +16,7 @@ test "a plank that's too long to swing around backs out of the doorway" {
   var rng = random.new(4)
   stairs = Stairs.random(edit rng)
   expect way_through(stairs, Field(stairs.walls), plank(28.0, 80.0)) is some(found)
-    and found.reverses(stairs)
+    and found.reverses(stairs, plank(28.0, 80.0))
 }
 
 test "a plank that's too long wedges across the turn" {
@@ -89,4 +89,32 @@ test "an attempt only wedges if it meets each condition" {
   // This touches one wall, and is 2.5 mm from the other.
   x = each(24.0, 26.0)
   expect not slide([(x, 205.0), (x, 60.0)]).wedges(bare_turn(), plank(47.0, 80.0))
+}
+
+// A pose whose top points along `heading`.
+fn facing(at: Point, heading: Point) -> Pose {
+  Pose { at, angle: heading.y.atan2(heading.x) + pi / 2.0 }
+}
+
+test "it's only a reverse if the end that leads goes into the doorway, and then trails" (
+  seed: u32,
+  is_top: Bool,
+) {
+  var rng = random.new(seed)
+  stairs = Stairs.random(edit rng)
+  lead = if is_top { 1.0 } else { -1.0 }
+  (room, inward) = (stairs.room, stairs.room.ahead * lead)
+  start = facing(stairs.lower.near, stairs.lower.ahead * lead)
+  backward = facing(stairs.upper.near, stairs.upper.ahead * lead)
+  onward = facing(stairs.upper.near, stairs.upper.ahead * -lead)
+  ducked = facing(room.at(-19.0, 0.0), inward)
+  expect Route { poses: [start, ducked, backward] }.reverses(stairs, plank(20.0, 80.0))
+  for (turning, end) in [
+    (ducked, onward),                                  // The same end leads all the way.
+    (facing(room.at(-21.0, 0.0), inward), backward),   // It only gets 19 mm in.
+    (facing(room.at(-19.0, 0.0), -inward), backward),  // The wrong end goes in.
+    (facing(room.at(-19.0, 60.0), inward), backward),  // It's beside the room.
+  ] {
+    expect not Route { poses: [start, turning, end] }.reverses(stairs, plank(20.0, 80.0))
+  }
 }
