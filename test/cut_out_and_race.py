@@ -11,6 +11,10 @@ import sys
 from concurrent.futures import ProcessPoolExecutor
 from xml.etree import ElementTree
 
+from pieces import read_pieces
+from reading import read_line
+from shapes import along, area, crossings, depth, edges, height, middle
+
 SVG = "{http://www.w3.org/2000/svg}"
 DOT = 0.5  # mm between the dots of the bitmaps that the race is run on
 ANGLES = 360
@@ -35,45 +39,6 @@ def read_sheet(seed, name):
             layers[layer].append(stroke)
     assert len({group.get("stroke") for group in root[1:]}) == len(layers), "two layers share a pen"
     return layers
-
-
-def edges(polygon):
-    return zip(polygon, polygon[1:] + polygon[:1])
-
-
-def along(pairs, spacing):
-    for a, b in pairs:
-        steps = math.ceil(abs(b - a) / spacing)
-        yield from (a + (b - a) * i / steps for i in range(steps))
-
-
-def crossings(polygon, y):
-    return sorted(a.real + (b.real - a.real) * (y - a.imag) / (b.imag - a.imag)
-                  for a, b in edges(polygon) if (a.imag > y) != (b.imag > y))
-
-
-def depth(polygon, p):
-    """How far inside the polygon p is. It's negative outside."""
-    nearest = min(abs(a + (b - a) * min(1, max(0, ((p - a) / (b - a)).real)) - p) for a, b in edges(polygon))
-    return nearest if sum(x > p.real for x in crossings(polygon, p.imag)) % 2 else -nearest
-
-
-def area(polygon):
-    return abs(sum((a.conjugate() * b).imag for a, b in edges(polygon))) / 2
-
-
-def corners(points):
-    xs, ys = [p.real for p in points], [p.imag for p in points]
-    return complex(min(xs), min(ys)), complex(max(xs), max(ys))
-
-
-def middle(points):
-    return sum(corners(points)) / 2
-
-
-def height(points):
-    low, high = corners(points)
-    return (high - low).imag
 
 
 def check_cuts_are_apart(layers):
@@ -148,20 +113,10 @@ def gets_through(walls, polygon, extra):
     return False
 
 
-def first_letter(strokes, center, half_width, size):
-    """The shape of the first letter of the line of text that's centered there, on the font's grid."""
-    line = [s for s in strokes
-            if all(abs((p - center).real) < half_width and abs((p - center).imag) < size * 0.7 for p in s)]
-    origin = complex(min(p.real for s in line for p in s), center.imag)
-    shapes = [[(p - origin) * 6 / size for p in s] for s in line]
-    return [[(round(p.real), round(p.imag)) for p in s] for s in shapes if all(p.real < 4.2 for p in s)]
-
-
-def check_answer(answer, wardrobes, walls, winner):
+def check_answer(answer, walls, winner):
     """The answer names the winner, and its fan is of that wardrobe and keeps off the walls."""
-    foot = complex(middle(winner).real, corners(winner)[1].imag + 4)
-    named = first_letter(answer["decoration-black"], 169 + 208j, 32, 6)
-    assert named and named == first_letter(wardrobes["decoration-black"], foot, 31, 2.8), "it names a loser"
+    assert read_line(answer["decoration-black"], 169 + 208j, 32 + 4j) == f"{winner.letter} WENT UP!", "it names a loser"
+    assert read_line(answer["decoration-black"], 169 + 218j, 32 + 3j) == winner.firm, "it names another firm"
 
     # These are the winner's outlines that nothing hides, back at full size.
     fan = [[(p - (73 + 114.5j)) / 0.63 + middle(walls[0] + walls[1]) for p in stroke[:-1]]
@@ -169,7 +124,7 @@ def check_answer(answer, wardrobes, walls, winner):
            if stroke[0] == stroke[-1] and all(p.real < 135 and 33 < p.imag < 196 for p in stroke)]
     assert fan
     for outline in fan:
-        assert abs(area(outline) / area(winner) - 1) < 0.002, "the fan is of another wardrobe"
+        assert abs(area(outline) / area(winner.outline) - 1) < 0.002, "the fan is of another wardrobe"
         assert all(depth(wall, p) < -1.45 for wall in walls for p in outline), "the fan is too near a wall"
 
 
@@ -179,20 +134,21 @@ def check_seed(seed):
     assert "cut" not in floor and "cut" not in answer
     check_cuts_are_apart(wall_sheet)
     check_cuts_are_apart(wardrobes)
-    walls, pieces = wall_sheet["cut"], wardrobes["cut"]
+    walls, pieces = wall_sheet["cut"], read_pieces(wardrobes)
     assert len(walls) == 2 and len(pieces) == 5
     assert all(wall + wall[:1] in floor["decoration-black"] for wall in walls), "the glue guide is wrong"
 
     # The bitmaps' dots use up to 0.5 mm of the winner's 1.5 mm.
-    face_down = [[-p.conjugate() for p in piece] for piece in pieces]
+    face_up = [piece.outline for piece in pieces]
+    face_down = [[-p.conjugate() for p in outline] for outline in face_up]
     with ProcessPoolExecutor(4) as pool:
-        too_small = list(pool.map(gets_through, [walls] * 10, pieces + face_down, [-1.5] * 10))
+        too_small = list(pool.map(gets_through, [walls] * 10, face_up + face_down, [-1.5] * 10))
     possible = [piece for i, piece in enumerate(pieces) if too_small[i] or too_small[i + 5]]
     assert len(possible) == 1, f"{len(possible)} wardrobes get through if they're cut too small"
     winner = possible[0]
-    assert gets_through(walls, winner, 1.0), "the winner jams if it's cut too big"
-    assert any(area(piece) < area(winner) and height(piece) < height(winner) for piece in pieces)
-    check_answer(answer, wardrobes, walls, winner)
+    assert gets_through(walls, winner.outline, 1.0), "the winner jams if it's cut too big"
+    assert any(area(each) < area(winner.outline) and height(each) < height(winner.outline) for each in face_up)
+    check_answer(answer, walls, winner)
 
 
 if __name__ == "__main__":
