@@ -11,9 +11,10 @@ import sys
 from concurrent.futures import ProcessPoolExecutor
 from xml.etree import ElementTree
 
+from answer_sheet import check_answer
 from pieces import read_pieces
-from reading import read_line
 from shapes import along, area, crossings, depth, edges, height, middle
+from staircase import Staircase
 
 SVG = "{http://www.w3.org/2000/svg}"
 DOT = 0.5  # mm between the dots of the bitmaps that the race is run on
@@ -66,7 +67,7 @@ def recut(polygon, extra):
     return list({complex(p.real // 0.7, p.imag // 0.7): p for p in exact}.values())
 
 
-def gets_through(walls, polygon, extra):
+def gets_through(stairs, polygon, extra):
     """Tries every position and angle. Each bitmap is one big number, with a bit for each position."""
     columns = int(280 / DOT)
 
@@ -81,13 +82,9 @@ def gets_through(walls, polygon, extra):
                 bits |= ((1 << right - left) - 1) << row * columns + left
         return bits
 
-    # Each wall's outline goes along its face and then comes back behind it.
-    inner, outer = walls
-    inner_face, outer_face = inner[-1:] + inner[:-4], outer[:-6]
-    ends = sorted(((inner_face[i], outer_face[i]) for i in (0, -1)), key=lambda end: -sum(end).imag)
-    start, finish = (sum({1 << bit(p) for p in along([end], 0.2)}) for end in ends)
-    floor = bitmap(inner_face + outer_face[::-1]) | start | finish
-    solid = bitmap(inner) | bitmap(outer)
+    start, finish = (sum({1 << bit(p) for p in along([end], 0.2)}) for end in (stairs.start, stairs.finish))
+    floor = bitmap(stairs.floor) | start | finish
+    solid = bitmap(stairs.walls[0]) | bitmap(stairs.walls[1])
 
     center = max((middle(polygon) + x for x in range(-20, 21)), key=lambda p: depth(polygon, p))
     rim = [p - center for p in recut(polygon, extra)]
@@ -113,21 +110,6 @@ def gets_through(walls, polygon, extra):
     return False
 
 
-def check_answer(answer, walls, winner):
-    """The answer names the winner, and its fan is of that wardrobe and keeps off the walls."""
-    assert read_line(answer["decoration-black"], 169 + 208j, 32 + 4j) == f"{winner.letter} WENT UP!", "it names a loser"
-    assert read_line(answer["decoration-black"], 169 + 218j, 32 + 3j) == winner.firm, "it names another firm"
-
-    # These are the winner's outlines that nothing hides, back at full size.
-    fan = [[(p - (73 + 114.5j)) / 0.63 + middle(walls[0] + walls[1]) for p in stroke[:-1]]
-           for stroke in answer["decoration-blue"] + answer["decoration-orange"]
-           if stroke[0] == stroke[-1] and all(p.real < 135 and 33 < p.imag < 196 for p in stroke)]
-    assert fan
-    for outline in fan:
-        assert abs(area(outline) / area(winner.outline) - 1) < 0.002, "the fan is of another wardrobe"
-        assert all(depth(wall, p) < -1.45 for wall in walls for p in outline), "the fan is too near a wall"
-
-
 def check_seed(seed):
     subprocess.run([os.environ["PROGRAM"], seed, "--out", "sheets"], check=True, stdout=subprocess.DEVNULL)
     floor, wall_sheet, wardrobes, answer = (read_sheet(seed, n) for n in ("stairs", "walls", "wardrobes", "answer"))
@@ -137,18 +119,19 @@ def check_seed(seed):
     walls, pieces = wall_sheet["cut"], read_pieces(wardrobes)
     assert len(walls) == 2 and len(pieces) == 5
     assert all(wall + wall[:1] in floor["decoration-black"] for wall in walls), "the glue guide is wrong"
+    stairs = Staircase(walls)
 
     # The bitmaps' dots use up to 0.5 mm of the winner's 1.5 mm.
     face_up = [piece.outline for piece in pieces]
     face_down = [[-p.conjugate() for p in outline] for outline in face_up]
     with ProcessPoolExecutor(4) as pool:
-        too_small = list(pool.map(gets_through, [walls] * 10, face_up + face_down, [-1.5] * 10))
+        too_small = list(pool.map(gets_through, [stairs] * 10, face_up + face_down, [-1.5] * 10))
     possible = [piece for i, piece in enumerate(pieces) if too_small[i] or too_small[i + 5]]
     assert len(possible) == 1, f"{len(possible)} wardrobes get through if they're cut too small"
     winner = possible[0]
-    assert gets_through(walls, winner.outline, 1.0), "the winner jams if it's cut too big"
+    assert gets_through(stairs, winner.outline, 1.0), "the winner jams if it's cut too big"
     assert any(area(each) < area(winner.outline) and height(each) < height(winner.outline) for each in face_up)
-    check_answer(answer, walls, winner)
+    check_answer(answer, stairs, pieces, winner)
 
 
 if __name__ == "__main__":

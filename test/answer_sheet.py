@@ -1,0 +1,130 @@
+"""Checks the answer's drawings and words against the pieces and the walls that were cut out."""
+import re
+
+from pieces import CORNICE, FEET
+from reading import read_line
+from shapes import along, corners, depth, distance_to, edges, height, placements, segments, within
+
+LOSERS_CORNERS = [139 + 33j, 139 + 116.5j, 11 + 200j, 75 + 200j]
+
+
+class Panel:
+    """A framed drawing's strokes, enlarged and moved to where they'd be on the real stairs."""
+
+    def __init__(self, answer, stairs, corner, size, scale):
+        slack = 0.01 + 0.01j
+        layers = [[[p / scale for p in s] for s in within(answer[layer], corner - slack, corner + size + slack)]
+                  for layer in ("decoration-black", "decoration-blue", "decoration-orange")]
+
+        # The walls are drawn first, and this finds the shift that lines up most of their corners.
+        votes = {}
+        for shift in {q - p for s in layers[0][:8] for p in s for wall in stairs.walls for q in wall}:
+            votes.setdefault((round(shift.real, 1), round(shift.imag, 1)), []).append(shift)
+        agreed = max(votes.values(), key=len)
+        shift = sum(agreed) / len(agreed)
+        self.black, self.blue, self.orange = ([[p + shift for p in s] for s in layer] for layer in layers)
+        self.low, self.high = corner / scale + shift, (corner + size) / scale + shift
+
+        self.ink = {}
+        for a, b in (pair for s in self.black for pair in segments(s)):
+            low, high = corners([a, b])
+            for x in range(int((low.real - 0.1) // 4), int((high.real + 0.1) // 4) + 1):
+                for y in range(int((low.imag - 0.1) // 4), int((high.imag + 0.1) // 4) + 1):
+                    self.ink.setdefault((x, y), []).append((a, b))
+
+    def frames(self, p):
+        return bool(within([[p]], self.low + 0.5 + 0.5j, self.high - 0.5 - 0.5j))
+
+    def shows(self, points, bursts):
+        """Whether there's black ink on each of the points, except at a starburst."""
+        return all(distance_to(self.ink.get((p.real // 4, p.imag // 4), []), p) < 0.1
+                   or any(depth(burst, p) > -1.5 for burst in bursts) for p in points)
+
+    def check_walls(self, stairs, bursts=()):
+        points = [p for wall in stairs.walls for p in along(edges(wall), 2) if self.frames(p)]
+        assert self.frames(stairs.post) and self.shows(points, bursts), "a panel has other stairs"
+
+    def find_portrait(self, piece, bursts=()):
+        """Where the piece is drawn with all its black lines, which include its letter and its firm."""
+        strokes = [piece.outline + piece.outline[:1]] + piece.lines
+        points = [p for s in strokes for p in along(segments(s), 1)]
+        for stroke in sorted((s for s in self.black if len(s) >= 4), key=len, reverse=True):
+            for pose in placements(stroke, piece.outline):
+                if self.shows(pose.place(points), bursts):
+                    return pose
+        raise AssertionError(f"the panel of {piece.letter} doesn't show that wardrobe")
+
+
+def check_fan(fan, stairs, piece, room):
+    recognizable = [stroke for stroke in fan if len(stroke) >= 4]
+    assert len(recognizable) >= 3, f"{piece.letter} has no fan"
+    assert all(placements(s, piece.outline) for s in recognizable), f"the fan of {piece.letter} is another wardrobe's"
+    assert all(min(stairs.gaps(stroke)) > room for stroke in fan), f"the fan of {piece.letter} is too near a wall"
+
+
+def parts_at(piece, p):
+    """What a point of a piece's outline may be called. Where two parts meet, either will do."""
+    top, bottom = CORNICE - height(piece.outline) / 2, height(piece.outline) / 2 - FEET
+
+    # Only an open drawer has level edges on the front of the body.
+    level = [q for a, b in edges(piece.outline) if a.imag == b.imag and top + 1 < a.imag < bottom - 1 for q in (a, b)]
+    on_drawer = bool(level) and distance_to(segments(level), p) < 0.1
+    at_its_root = on_drawer and min(abs(p - level[0]), abs(p - level[-1])) < 1.1
+    on_body = top - 0.1 < p.imag < bottom + 0.1
+    names = {
+        "CORNICE": p.imag < top + 0.1,
+        "FEET": p.imag > bottom - 0.1,
+        "BACK": on_body and p.real < 0,
+        "FRONT": on_body and p.real > 0 and (at_its_root or not on_drawer),
+        "DRAWER": on_drawer,
+    }
+    return [name for name, fits in names.items() if fits]
+
+
+def check_loser(answer, stairs, piece, corner):
+    caption = read_line(answer["decoration-black"], corner + 30 + 72j, 31 + 2.5j)
+    assert caption == f"{piece.letter}: {piece.firm}", f"the panel of {piece.letter} says {caption}"
+
+    # A starburst is a star with one of half the size inside it.
+    panel = Panel(answer, stairs, corner, 60 + 68j, 0.39)
+    assert len(panel.orange) == 4 and all(s[0] == s[-1] for s in panel.orange), f"{piece.letter} lacks two starbursts"
+    bursts = panel.orange[::2]
+    centers = [2 * small[0] - big[0] for big, small in zip(bursts, panel.orange[1::2])]
+
+    panel.check_walls(stairs, bursts)
+    pose = panel.find_portrait(piece, bursts)
+    stuck = pose.place(piece.outline + piece.outline[:1])
+    for wall, gap, center in zip(stairs.walls, stairs.gaps(stuck), centers):
+        assert 0 < gap < 2.03, f"{piece.letter} isn't wedged"  # The 0.03 is for the sheet's rounding.
+        assert distance_to(segments(stuck), center) < 0.1 and distance_to(edges(wall), center) < gap + 0.3, \
+            f"a starburst isn't where {piece.letter} touches"
+
+    def climbed(points):
+        return [stairs.lower.local(p).real for p in points]
+
+    check_fan(panel.blue, stairs, piece, 0)
+    assert min(climbed(sum(panel.blue, []))) < min(climbed(stuck)), f"the fan of {piece.letter} isn't from below"
+    assert max(climbed(stuck)) > climbed([stairs.post])[0], f"{piece.letter} stops before the post"
+
+    remark = read_line(answer["decoration-orange"], corner + 30 + 77.5j, 31 + 2j)
+    blamed = re.fullmatch(r"\w+! IT'S THE (\w+)\.", remark)[1]
+    assert any(blamed in parts_at(piece, pose.local(p)) for p in centers), f"it isn't the {blamed} of {piece.letter}"
+
+
+def check_winner(answer, stairs, piece):
+    black = answer["decoration-black"]
+    assert read_line(black, 169 + 208j, 32 + 4j) == f"{piece.letter} WENT UP!", "it names a loser"
+    assert read_line(black, 169 + 218j, 32 + 3j) == piece.firm, "it names another firm"
+
+    panel = Panel(answer, stairs, 11 + 33j, 124 + 163j, 0.63)
+    panel.check_walls(stairs)
+    panel.find_portrait(piece)
+    for fan in (panel.blue, panel.orange):
+        check_fan(fan, stairs, piece, 1.5)
+
+
+def check_answer(answer, stairs, pieces, winner):
+    losers = [piece for piece in pieces if piece is not winner]
+    for piece, corner in zip(losers, LOSERS_CORNERS, strict=True):
+        check_loser(answer, stairs, piece, corner)
+    check_winner(answer, stairs, winner)

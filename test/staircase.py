@@ -1,0 +1,24 @@
+"""The stairs, as far as they can be told from the two walls' cutting lines."""
+from shapes import Pose, cross, gap
+
+
+class Staircase:
+    """`start` and `finish` span the open ends. `lower` and `upper` stand in the middle of those, with x inward."""
+
+    def __init__(self, walls):
+        # Each wall's outline goes along its face and then comes back behind it.
+        self.walls = inner, outer = walls
+        inner_face, outer_face = inner[-1:] + inner[:-4], outer[:-6]
+        self.floor = inner_face + outer_face[::-1]
+
+        # The way up is always up the page.
+        flights = [((inner_face[end], outer_face[end]), inner_face[onward] - inner_face[end])
+                   for end, onward in ((0, 1), (-1, -2))]
+        flights.sort(key=lambda flight: -sum(flight[0]).imag)
+        self.start, self.finish = (end for end, _ in flights)
+        self.lower, self.upper = (Pose(sum(end) / 2, ahead / abs(ahead)) for end, ahead in flights)
+        up, down = self.lower.turn, self.upper.turn
+        self.post = self.start[0] + up * cross(self.finish[0] - self.start[0], down) / cross(up, down)
+
+    def gaps(self, stroke):
+        return [gap(stroke, wall) for wall in self.walls]
