@@ -1,9 +1,10 @@
 """Checks the answer's drawings and words against the pieces and the walls that were cut out."""
 import re
 
-from pieces import CORNICE, FEET
+from pieces import body_of
 from reading import read_line
-from shapes import along, corners, depth, distance_to, edges, height, placements, segments, within
+from shapes import along, corners, depth, distance_to, edges, placements, segments, within
+from sliding import MARGIN, check_way_up
 
 LOSERS_CORNERS = [139 + 33j, 139 + 116.5j, 11 + 200j, 75 + 200j]
 
@@ -64,7 +65,7 @@ def check_fan(fan, stairs, piece, room):
 
 def parts_at(piece, p):
     """What a point of a piece's outline may be called. Where two parts meet, either will do."""
-    top, bottom = CORNICE - height(piece.outline) / 2, height(piece.outline) / 2 - FEET
+    top, bottom = body_of(piece)
 
     # Only an open drawer has level edges on the front of the body.
     level = [q for a, b in edges(piece.outline) if a.imag == b.imag and top + 1 < a.imag < bottom - 1 for q in (a, b)]
@@ -111,6 +112,38 @@ def check_loser(answer, stairs, piece, corner):
     assert any(blamed in parts_at(piece, pose.local(p)) for p in centers), f"it isn't the {blamed} of {piece.letter}"
 
 
+def poses_of(fan, piece):
+    """The pose of each stroke that's long enough to leave no doubt, in the order that they're drawn."""
+    found = [placements(s, piece.outline) for s in fan if len(s) >= 6 and max(abs(p - s[1]) for p in s[1:-1]) > 20]
+    return [poses[0] for poses in found if len(poses) == 1]
+
+
+def check_directions(answer, stairs, piece, way_in, turning, way_out):
+    """The printed steps are what the drawing does, in its colors. Returns whether that's a reverse."""
+    top, bottom = body_of(piece)
+    ends = {"CORNICE": [p for p in piece.outline if p.imag < top], "FEET": [p for p in piece.outline if p.imag > bottom]}
+
+    def reach(end, pose, place):
+        return max(place.local(p).real for p in pose.place(ends[end]))
+
+    first = max(ends, key=lambda end: reach(end, way_in[0], stairs.lower))
+    last = min(ends, key=lambda end: reach(end, way_out[-1], stairs.upper))
+    reverses = first != last
+    if reverses:
+        assert any(stairs.doorway.local(p).real > 20 and depth(stairs.room, p) > 0
+                   for p in turning.place(ends[first])), "it swaps ends, but isn't shown in the doorway"
+        rest = ["2. DUCK INTO", "THE DOORWAY.", "3. REVERSE OUT,", f"{last} FIRST."]
+    else:
+        assert all(reach(first, pose, stairs.doorway) < 20 for pose in way_in + [turning] + way_out), "it ducks in"
+        rest = ["2. WRIGGLE AROUND", "THE POST.", "3. KEEP GOING. NO", "NEED TO REVERSE!"]
+
+    for i, expected in enumerate(["1. FACE UP, AND", f"{first} FIRST."] + rest):
+        pen = ("blue", "black", "orange")[i // 2]
+        printed = read_line(answer[f"decoration-{pen}"], complex(170, 232 + 7 * i), 30 + 3j)
+        assert printed == expected, f"the directions say {printed!r}, but the drawing says {expected!r}"
+    return reverses
+
+
 def check_winner(answer, stairs, piece):
     black = answer["decoration-black"]
     assert read_line(black, 169 + 208j, 32 + 4j) == f"{piece.letter} WENT UP!", "it names a loser"
@@ -118,13 +151,18 @@ def check_winner(answer, stairs, piece):
 
     panel = Panel(answer, stairs, 11 + 33j, 124 + 163j, 0.63)
     panel.check_walls(stairs)
-    panel.find_portrait(piece)
+    turning = panel.find_portrait(piece)
     for fan in (panel.blue, panel.orange):
-        check_fan(fan, stairs, piece, 1.5)
+        check_fan(fan, stairs, piece, MARGIN)
+
+    way_in, way_out = poses_of(panel.blue, piece), poses_of(panel.orange, piece)
+    check_way_up(stairs, piece.outline, way_in + [turning] + way_out)
+    return check_directions(answer, stairs, piece, way_in, turning, way_out)
 
 
 def check_answer(answer, stairs, pieces, winner):
+    """Returns whether the winner reverses."""
     losers = [piece for piece in pieces if piece is not winner]
     for piece, corner in zip(losers, LOSERS_CORNERS, strict=True):
         check_loser(answer, stairs, piece, corner)
-    check_winner(answer, stairs, winner)
+    return check_winner(answer, stairs, winner)

@@ -121,7 +121,6 @@ def check_seed(seed):
     assert all(wall + wall[:1] in floor["decoration-black"] for wall in walls), "the glue guide is wrong"
     stairs = Staircase(walls)
 
-    # The bitmaps' dots use up to 0.5 mm of the winner's 1.5 mm.
     face_up = [piece.outline for piece in pieces]
     face_down = [[-p.conjugate() for p in outline] for outline in face_up]
     with ProcessPoolExecutor(4) as pool:
@@ -129,6 +128,8 @@ def check_seed(seed):
     possible = [piece for i, piece in enumerate(pieces) if too_small[i] or too_small[i + 5]]
     assert len(possible) == 1, f"{len(possible)} wardrobes get through if they're cut too small"
     winner = possible[0]
+
+    # The bitmaps' dots use up to 0.5 mm of the winner's 1.5 mm. check_answer holds it to all of that.
     assert gets_through(stairs, winner.outline, 1.0), "the winner jams if it's cut too big"
     assert any(area(each) < area(winner.outline) and height(each) < height(winner.outline) for each in face_up)
     check_answer(answer, stairs, pieces, winner)

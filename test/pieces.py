@@ -2,12 +2,17 @@
 from collections import namedtuple
 
 from reading import read_line
-from shapes import corners, middle, within
+from shapes import corners, height, middle, within
 
 CORNICE, FEET = 14, 7  # Their heights in mm.
 
 # The outline and the black lines on it are upright, with the origin in the middle of the body.
 Piece = namedtuple("Piece", "letter firm outline lines")
+
+
+def body_of(piece):
+    """Where the cornice ends, and where the feet begin."""
+    return CORNICE - height(piece.outline) / 2, height(piece.outline) / 2 - FEET
 
 
 def read_piece(cut, black):

@@ -20,5 +20,12 @@ class Staircase:
         up, down = self.lower.turn, self.upper.turn
         self.post = self.start[0] + up * cross(self.finish[0] - self.start[0], down) / cross(up, down)
 
+        # The room's back wall is the farthest from the post, and three corners from each side of the threshold.
+        back = max(range(1, len(outer_face) - 2), key=lambda i: abs(sum(outer_face[i:i + 2]) / 2 - self.post))
+        self.room = outer_face[back - 3:back + 5]
+        threshold = (self.room[0] + self.room[-1]) / 2
+        inward = sum(self.room[3:5]) / 2 - threshold
+        self.doorway = Pose(threshold, inward / abs(inward))
+
     def gaps(self, stroke):
         return [gap(stroke, wall) for wall in self.walls]
