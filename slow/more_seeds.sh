@@ -7,4 +7,4 @@ script=$(cd "$(dirname "$0")/../test" && pwd)/cut_out_and_race.py
 folder=$(mktemp -d)
 trap 'rm -r "$folder"' EXIT
 cd "$folder"
-"$script" 0 1 2 4 5 6 7 8 9 10 11 12 2027 9223372036854775807
+"$script" 0 1 2 5 7 8 9 10 11 12 20 39 2027 9223372036854775807

@@ -144,10 +144,13 @@ def check_directions(answer, stairs, piece, way_in, turning, way_out):
     return reverses
 
 
+def headline(answer):
+    return read_line(answer["decoration-black"], 169 + 208j, 32 + 4j)
+
+
 def check_winner(answer, stairs, piece):
-    black = answer["decoration-black"]
-    assert read_line(black, 169 + 208j, 32 + 4j) == f"{piece.letter} WENT UP!", "it names a loser"
-    assert read_line(black, 169 + 218j, 32 + 3j) == piece.firm, "it names another firm"
+    assert headline(answer) == f"{piece.letter} WENT UP!", "it names a loser"
+    assert read_line(answer["decoration-black"], 169 + 218j, 32 + 3j) == piece.firm, "it names another firm"
 
     panel = Panel(answer, stairs, 11 + 33j, 124 + 163j, 0.63)
     panel.check_walls(stairs)

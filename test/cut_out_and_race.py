@@ -1,7 +1,7 @@
 #!/usr/bin/env python3
 """Checks the sheets that $PROGRAM saves, and races the shapes that their red lines would cut out.
 
-It shares no code or method with the program. Its arguments are the seeds to try.
+It shares no code with the program, but knows its font and page layout. Its arguments are the seeds to try.
 """
 import math
 import os
@@ -13,6 +13,7 @@ from xml.etree import ElementTree
 
 from answer_sheet import check_answer
 from pieces import read_pieces
+from reading import read_line
 from shapes import along, area, crossings, depth, edges, height, middle
 from staircase import Staircase
 
@@ -110,9 +111,13 @@ def gets_through(stairs, polygon, extra):
     return False
 
 
-def check_seed(seed):
+def cut_out(seed):
+    """Saves and checks a seed's sheets, and returns the stairs, the pieces and the answer."""
     subprocess.run([os.environ["PROGRAM"], seed, "--out", "sheets"], check=True, stdout=subprocess.DEVNULL)
-    floor, wall_sheet, wardrobes, answer = (read_sheet(seed, n) for n in ("stairs", "walls", "wardrobes", "answer"))
+    sheets = {name: read_sheet(seed, name) for name in ("stairs", "walls", "wardrobes", "answer")}
+    for name, sheet in sheets.items():
+        assert read_line(sheet["decoration-blue"], 105 + 25.5j, 95 + 3j) == f"NO. {seed} - THE {name.upper()}"
+    floor, wall_sheet, wardrobes, answer = sheets.values()
     assert "cut" not in floor and "cut" not in answer
     check_cuts_are_apart(wall_sheet)
     check_cuts_are_apart(wardrobes)
@@ -120,7 +125,15 @@ def check_seed(seed):
     assert len(walls) == 2 and len(pieces) == 5
     assert all(wall + wall[:1] in floor["decoration-black"] for wall in walls), "the glue guide is wrong"
     stairs = Staircase(walls)
+    for flight, sign in ((stairs.lower, "START"), (stairs.upper, "FINISH")):
+        assert read_line(floor["decoration-orange"], flight.place([17])[0], 15 + 3j) == sign
+    return stairs, pieces, answer
 
+
+def check_seed(seed):
+    """Returns whether the winner reverses."""
+    print(f"seed {seed}", flush=True)
+    stairs, pieces, answer = cut_out(seed)
     face_up = [piece.outline for piece in pieces]
     face_down = [[-p.conjugate() for p in outline] for outline in face_up]
     with ProcessPoolExecutor(4) as pool:
@@ -132,10 +145,13 @@ def check_seed(seed):
     # The bitmaps' dots use up to 0.5 mm of the winner's 1.5 mm. check_answer holds it to all of that.
     assert gets_through(stairs, winner.outline, 1.0), "the winner jams if it's cut too big"
     assert any(area(each) < area(winner.outline) and height(each) < height(winner.outline) for each in face_up)
-    check_answer(answer, stairs, pieces, winner)
+    return check_answer(answer, stairs, pieces, winner)
 
 
 if __name__ == "__main__":
-    for each in sys.argv[1:] or ["3"]:
-        print(f"seed {each}", flush=True)
-        check_seed(each)
+    if sys.argv[1:]:
+        for each in sys.argv[1:]:
+            check_seed(each)
+    else:
+        # One winner reverses after going in feet first, one after cornice first, and one swings straight around.
+        assert [check_seed(each) for each in ("3", "4", "6")] == [True, True, False], "pick seeds of each kind again"

@@ -1,0 +1,31 @@
+#!/usr/bin/env python3
+"""Checks 200 seeds' sheets, and that about nine winners in ten reverse. Set PROGRAM to the built program's full path.
+
+To save time it doesn't race the losers, which more_seeds.sh does. It takes about five minutes.
+"""
+import os
+import sys
+import tempfile
+from concurrent.futures import ProcessPoolExecutor
+from pathlib import Path
+
+sys.path.insert(0, str(Path(__file__).resolve().parent.parent / "test"))
+from answer_sheet import check_answer, headline
+from cut_out_and_race import cut_out
+
+
+def reverses(seed):
+    try:
+        stairs, pieces, answer = cut_out(str(seed))
+        [named] = (piece for piece in pieces if piece.letter == headline(answer)[0])
+        return check_answer(answer, stairs, pieces, named)
+    except Exception as error:
+        raise AssertionError(f"seed {seed}: {error}") from error
+
+
+if __name__ == "__main__":
+    with tempfile.TemporaryDirectory() as folder, ProcessPoolExecutor(4) as pool:
+        os.chdir(folder)
+        count = sum(pool.map(reverses, range(200)))
+    print(f"{count} of 200 winners reverse")
+    assert 170 <= count <= 190
