@@ -5,6 +5,7 @@ import ./answer
 import ./lineup
 import ./pages
 import ./race { Race }
+import ./sheet { Sheet }
 
 // Saves plotter sheets for a race to slide paper wardrobes around a stair turn.
 data Options {
@@ -16,17 +17,21 @@ Options is cli.Cli { seed as "SEED", out as "-o --out FOLDER" }
 
 type Seed = Int where it >= 0
 
-fn save_sheets(seed: Seed, folder: Path) {
-  io.make_folders(folder)
+// It can't reach a clock, a file or fresh randomness, so a seed always gives the same sheets.
+fn sheets_for(seed: Seed) -> List<(Text, Sheet)> uses nothing {
   race = Race.for_seed(seed)
   entrants = lineup.for_race(seed, race)
-  sheets = [
+  [
     ("stairs", pages.floor(seed, race.stairs)),
     ("walls", pages.walls(seed, race.stairs)),
     ("wardrobes", pages.wardrobes(seed, entrants)),
     ("answer", answer.sheet(seed, race.stairs, entrants)),
   ]
-  for (name, sheet) in sheets {
+}
+
+fn save_sheets(seed: Seed, folder: Path) {
+  io.make_folders(folder)
+  for (name, sheet) in sheets_for(seed) {
     file_name = "{seed}-{name}.svg"
     io.save("{folder}/{file_name}", sheet.svg())
     Console.print(file_name)

@@ -1,5 +1,8 @@
 import random
 import ./geometry
+import ./race { Attempt }
+import ./route { Route }
+import ./wardrobe { Cornice, Style, Wardrobe, most_height }
 
 test "the rules stay on the page, and clear of the stairs" (seed: u32) {
   var rng = random.new(seed)
@@ -9,4 +12,40 @@ test "the rules stay on the page, and clear of the stairs" (seed: u32) {
   expect bounds.low.y >= 32.0 and bounds.high.y <= 280.0
   expect stairs.gap_to(geometry.rectangle(bounds.low.x, bounds.low.y, bounds.high.x, bounds.high.y))
     > 2.0
+}
+
+// The bounds of each path in an SVG that ends with `ending`.
+fn path_bounds(svg: Str, ending: Str) -> List<geometry.Bounds> {
+  svg.lines().filter_map(line => {
+    commands = try (try line.strip_prefix(`<path d="M`)).strip_suffix("{ending}\"/>")
+    numbers = commands.trim_suffix("Z")
+      .replace("L", " ")
+      .words()
+      .map(word => word.to_float() else panic("it isn't a number"))
+    geometry.Bounds.of(numbers.chunks(2).map(pair => point(pair[0], pair[1])))
+  })
+}
+
+test "the largest wardrobes that a race can have stay on the page, and apart" {
+  var rng = random.new(1)
+  style = Style { ..Style.random(edit rng, each(Cornice.all)), width: 37.0, pull: 20.0 }
+  excess = Wardrobe { style, height: most_height }.outline().bounds().extent().x - race.most_width
+  wardrobe = Wardrobe { style: Style { ..style, pull: 20.0 - excess }, height: most_height }
+  firm = lineup.firms.max_by(name => name.size) else panic("there are no firms")
+  attempt = Attempt { wardrobe, route: Route { poses: [] } }
+  svg = wardrobes(
+    Int.max_value(),
+    List.filled(5, Entrant { letter: "A", firm, attempt, is_winner: false }),
+  ).svg()
+  for bounds in path_bounds(svg, "") {
+    expect bounds.low.x >= 9.0 and bounds.high.x <= 201.0
+    expect bounds.low.y >= 9.0 and bounds.high.y <= 288.0
+  }
+
+  cuts = path_bounds(svg, "Z")
+  expect cuts.size == 5
+  for i, cut in cuts {
+    expect cut.extent().x.is_near(race.most_width, 0.02)
+    expect cuts[..i].all(other => cut.low.x > other.high.x + 2.0 or cut.low.y > other.high.y + 2.0)
+  }
 }

@@ -193,7 +193,7 @@ fn find_loser(
 }
 
 // Three wardrobes have to fit across a page.
-const most_width = 60.0
+pub const most_width = 60.0
 
 // A random wardrobe that suits, if one turns up.
 fn sketch(

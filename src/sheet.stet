@@ -36,7 +36,7 @@ pub fn Sheet.draw(edit self, pen: Pen, take art: Art) {
 
 // Each pen has an Inkscape layer, which is what plotter software picks pens by. The cuts come last,
 // so that a blade only frees a piece once it has been drawn on.
-pub fn Sheet.svg(self) -> Text {
+pub fn Sheet.svg(self) -> Text uses markup.attribute_text {
   var groups = List<Html>()
   for layer in @layers {
     if layer.art.strokes.is_empty() { continue }

@@ -1,5 +1,6 @@
 import random
 import ./helpers
+import ./wardrobe { Cornice, Style, Wardrobe }
 
 fn seeded(seed: u32) -> Stairs {
   var rng = random.new(seed)
@@ -40,4 +41,27 @@ test "the narrowest place is between the post and the radiator" (seed: u32) {
   stairs = seeded(seed)
   expect 42.0 <= stairs.pinch() <= 46.0
   expect stairs.walls[0].gap_to(stairs.walls[1]).is_near(stairs.pinch(), 0.2)
+}
+
+test "the line that a route has to cross runs from one wall to the other" (seed: u32) {
+  stairs = seeded(seed)
+  expect stairs.walls[0].contains(stairs.post)
+  expect stairs.walls[1].depth(stairs.room.at(stairs.room.length, 0.0)).abs() < 1e-6
+}
+
+test "a wardrobe's gap to the walls is that of the nearest point on its edge" {
+  var rng = random.new(1), clear = 0
+  for trial in 0..300 {
+    stairs = Stairs.random(edit rng)
+    style = Style.random(edit rng, Cornice.all[trial % Cornice.all.size])
+    at = stairs.post.mix(stairs.room.near, dice.between(edit rng, 0.4, 1.0))
+    pose = geometry.Pose { at, angle: rng.float() * tau }
+    placed = Wardrobe { style, height: 64 }.outline().placed(pose)
+    var sampled = F64.infinity()
+    for p in geometry.subdivided(placed.closed(), 0.2) { sampled = min(sampled, stairs.room_at(p)) }
+    expect -1e-9 <= max(sampled, 0.0) - stairs.gap_to(placed) <= 0.1
+    if sampled > 0.0 { clear += 1 }
+  }
+
+  expect 30 < clear < 270
 }
