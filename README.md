@@ -19,22 +19,36 @@ Shout go, grab a wardrobe, and slide it flat from start to finish on your own st
 Plot at 100%, and not "fit to page". Everything is a pen stroke, including the lettering. Each pen has its own Inkscape layer: 1 to 3 are black, blue and orange decoration, and 4 has the red cutting lines, which decoration stays 1 mm away from.
 
 ## How sure it is
-**Checked on every run,** before anything is saved. It's proved that the search only returns a race that has passed these checks, but the geometry inside them is only tested.
-- The winner has a route that stays 1.5 mm from the walls at every moment.
+**Checked on every run,** before any sheet is saved. A race that fails is thrown away.
+- The winner has a route around the turn that stays 1.5 mm from the walls at every moment. If it swaps ends, the end that led goes over 20 mm into the doorway.
 - Each loser jams even with 1.5 mm trimmed off all round, whichever end goes first and whichever face is up.
 - Some loser has at least 5% less paper than the winner, and is at least 6 mm shorter.
-- Each loser's drawn attempt passes through no wall, and ends within 2 mm of the walls on both sides.
+- Each loser's attempt passes through no wall, and ends past the post, within 2 mm of both walls.
 
-**Proved**
-- When the search of a grid of positions and angles reports no way through, that grid has none. That the jam check's grid leaves out no real position is only tested.
-- Exactly one of the five lettered wardrobes is marked as the winner, and it's the race's winner. Drawing it on the answer is only tested.
+**Proved.** The search only returns a race that has passed those checks. What passing means is claimed apart from the code that checks it, but the proofs stop at the geometry.
+
+| Proved | Only tested |
+|-|-|
+| The winner's route starts wholly below the stairs, ends wholly above them, and crosses the turn an odd number of times. No moment is skipped: each follows a measured pose, by less travel than that pose had to spare beyond 1.5 mm. | Placing a shape, measuring its gap to the walls and its travel, and telling a crossing. |
+| There are four losers. For each, face up and face down, no walk through the open cells of a grid of positions and angles leads from the lower flight to the upper. Each starting place is tried at every angle of the grid. | That a cell is only closed if the wardrobe fits nowhere in it with 1.5 mm trimmed off, and that the starts and goals span the flights. |
+| Each loser's attempt starts below the stairs, is measured as the winner's is but with no margin, and ends past the post, within 2 mm of each wall. | The same measuring. |
+| Some loser has 5% less paper than the winner, and is 6 mm shorter. | Measuring an area, and that an outline has its stated height. |
+| A winner that swaps ends has passed the doorway check. | Telling which end leads, and the doorway check itself. |
+| The five lettered wardrobes are the race's five, each with its own letter and firm. Just the race's winner is marked as the winner. | Drawing and lettering them. |
+
+The compiler also keeps the clock, files and fresh randomness away from the code that turns a seed into sheets.
 
 **Only tested**
-- The sheets have nothing but strokes, stay on the page and keep decoration off the cuts.
-- A seed gives the same sheets each time, the winner usually reverses, and the search for a race ends.
-- test/cut_out_and_race.py takes the red lines from the saved sheets and races them by a method of its own. slow/more_seeds.sh does that for more seeds.
+- test/cut_out_and_race.py reads the saved sheets of three seeds, one of whose winners doesn't reverse. It shares no code with the program, but knows its font and layout. slow/more_seeds.sh does the same for 14 more.
+  - The sheets have nothing but strokes, stay on the page and keep decoration off the cuts.
+  - With 1.5 mm trimmed off, just one piece gets through, on a grid of 0.5 mm and 1 degree. That one can follow the answer's fan with the whole 1.5 mm to spare, by exact geometry.
+  - Each piece's letter and firm match its caption and its panel on the answer.
+  - Each fan is of the right piece and clear of the walls, each starburst is where a loser touches, and the part that's blamed is there.
+  - The printed directions are what the winner's drawing does.
+- About nine winners in ten reverse in the doorway. The tests ask for 16 to 19 of 20 seeds. slow/many_answers.py asks for 170 to 190 of 200, and makes all the checks above on those, except the race on the grid.
+- The search for a race ends, and two runs of one seed save the same files.
 
 Nobody has tried it with real card and scissors yet.
 
 ## The code
-In src/, `stairs` and `wardrobe` make the shapes. `route` finds ways through and `jam` rules them out, both by searching a `maze`, and `race` puts those together. `pages` and `answer` lay out the sheets.
+In src/, `stairs` and `wardrobe` make the shapes. `route` finds ways through and `jam` rules them out, both by searching a `maze`, and `race` puts those together. `route_rules` says what the claims about routes mean. `pages` and `answer` lay out the sheets.
