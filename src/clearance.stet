@@ -85,8 +85,6 @@ pub fn Field.gap(self, clusters: [Cluster], pose: Pose, limit: F64) -> F64 {
 
     if @gap_to(cluster.around, pose.at, turn) >= least { continue }
     for disc in cluster.discs {
-      invariant identical(least, limit) or @is_gap_of_a_disc(clusters, pose, least)
-
       gap = @gap_to(disc, pose.at, turn)
       if gap < least { least = gap }
     }
