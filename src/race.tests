@@ -1,5 +1,5 @@
 import math { pi }
-import ./geometry { Pose }
+import ./geometry { Pose, point }
 
 // Finding a race takes seconds, so one test makes one and tries everything on it. The scripts in
 // test/ and slow/ play other seeds' sheets.
@@ -30,6 +30,33 @@ test "a seed's race is fair, and stops being fair if it's tampered with" {
   slimmer = Wardrobe { ..losers[1].wardrobe, height: winner.wardrobe.height }
   expect not jam.always_jams(stairs, Field(stairs.walls), slimmer.outline())
   expect not loses(stairs, Field(stairs.walls), Attempt { ..losers[1], wardrobe: slimmer })
+}
+
+test "a loser that touches both walls isn't wedged if it can slide on" {
+  var rng = random.new(2)
+  stairs = Stairs.random(edit rng)
+  style = Style {
+    cornice: :bonnet,
+    front: :bowed,
+    feet: :splayed,
+    doors: :diamond,
+    width: 35.27,
+    overhang: 6.98,
+    bulge: 7.5,
+    drawer_level: 1.0,
+    pull: none,
+  }
+
+  wardrobe = Wardrobe { style, height: 86 }
+  poses = [(-38.0, 191.0, 1.597), (68.0, 190.0, 1.7017), (111.0, 191.0, 1.5184)].map(
+    ((x, y, angle)) => Pose { at: point(x, y), angle }
+  )
+
+  // It's a squeeze between the post and the radiator, but one more push takes it 43 mm on.
+  (squeezed, pushed) = (Route { poses: copy poses[..2] }, Route { poses })
+  expect pushed.keeps_clear(stairs, wardrobe.outline(), 0.2)
+  expect loses(stairs, Field(stairs.walls), Attempt { wardrobe, route: pushed })
+  expect not loses(stairs, Field(stairs.walls), Attempt { wardrobe, route: squeezed })
 }
 
 test "a wardrobe is plainly smaller only if it's shorter and has less paper" {
