@@ -3,8 +3,10 @@
 # to the built program's full path.
 set -eu
 
-script=$(cd "$(dirname "$0")/../test" && pwd)/cut_out_and_race.py
+scripts=$(cd "$(dirname "$0")/../test" && pwd)
 folder=$(mktemp -d)
 trap 'rm -r "$folder"' EXIT
 cd "$folder"
-"$script" 0 1 2 5 7 8 9 10 11 12 20 39 2027 9223372036854775807
+for script in cut_out_and_race.py push_the_losers.py; do
+  "$scripts/$script" 0 1 2 5 7 8 9 10 11 12 20 39 2027 9223372036854775807
+done

@@ -1,7 +1,7 @@
-// Shows that a wardrobe can't get through, however it's wiggled.
+// Shows that a wardrobe can't get through, or past a given place, however it's wiggled.
 //
 // Each cell of the search stands for a whole box of poses, and the boxes leave no pose out. A cell
-// is closed only if the wardrobe, cut too small by the margin, hits a wall in every pose of its
+// is closed only if the wardrobe, less whatever is trimmed off it, hits a wall in every pose of its
 // box. Any real way through would pass from open cell to open cell, so if the search finds none,
 // there is none.
 import math { tau }
@@ -41,17 +41,41 @@ fn jams_this_side_up(stairs: Stairs, field: Field, outline: Polygon) -> Bool {
   maze.explore(Boxes(stairs, field, outline), cells_on_gate(stairs)).goal is none
 }
 
-data Boxes { stairs: read Stairs, field: read Field, clusters: List<Cluster>, radius: F64 }
+// With nothing trimmed off, no walk through open boxes leads from the lower gate to beyond `climb`.
+pub spec fn is_kept_below(stairs: Stairs, field: Field, outline: Polygon, climb: F64) -> Bool {
+  boxes = Boxes(stairs, field, outline, trim: 0.0, finish: climb)
+  maze.has_no_way_through(boxes, cells_on_gate(stairs))
+}
 
-fn Boxes.new(stairs: Stairs, field: Field, outline: Polygon) -> Boxes {
+data Boxes {
+  stairs: read Stairs,
+  field: read Field,
+  clusters: List<Cluster>,
+  radius: F64,
+  trim: F64,    // how much is cut off the wardrobe, all round
+  finish: F64,  // the climb at which the search ends, unless the upper gate comes first
+}
+
+fn Boxes.new(
+  stairs: Stairs,
+  field: Field,
+  outline: Polygon,
+  trim: F64 = margin,
+  finish: F64 = F64.infinity(),
+) -> Boxes {
   // A smaller disc might be trimmed off altogether.
-  discs = inscribed_discs(outline).filter(disc => disc.radius >= margin)
-  Boxes { stairs, field, clusters: clustered(discs), radius: outline.radius() }
+  discs = inscribed_discs(outline).filter(disc => disc.radius >= trim)
+  Boxes { stairs, field, clusters: clustered(discs), radius: outline.radius(), trim, finish }
 }
 
 Boxes is Maze {
   fn turns(self) -> Int { cell_turns }
-  fn is_goal(self, cell: Cell) -> Bool { @stairs.upper.forward_of(middle(cell)) < gate }
+
+  // Along each flight, a box reaches less than 0.75 of its width beyond its middle.
+  fn is_goal(self, cell: Cell) -> Bool {
+    @stairs.upper.forward_of(middle(cell)) < gate
+      or @stairs.climb(middle(cell)) + 1.5 * cell_width > @finish
+  }
 
   // What happens before the origin crosses the lower gate for the last time doesn't matter.
   fn is_open(self, cell: Cell) -> Bool {
@@ -63,11 +87,11 @@ Boxes is Maze {
 
 fn middle(cell: Cell) -> Point { point(F64(cell.x), F64(cell.y)) * cell_width }
 
-// Whether every pose in a box sinks more than the margin into a wall. `scale` is 1 for a whole
+// Whether every pose in a box sinks more than the trim into a wall. `scale` is 1 for a whole
 // cell.
 fn Boxes.is_blocked(self, center: Pose, scale: F64, splits: Int) -> Bool {
   (reach, swing) = (scale * cell_width / 2.0, scale * tau / F64(cell_turns) / 2.0)
-  excess = -margin - field_error - @field.gap(@clusters, center, -margin - field_error)
+  excess = -@trim - field_error - @field.gap(@clusters, center, -@trim - field_error)
   travel = center.travel_to(
     Pose { at: center.at + point(reach, reach), angle: center.angle + swing },
     @radius,

@@ -38,6 +38,7 @@ spec fn sticks(stairs: Stairs, field: Field, loser: Attempt) -> Bool {
   jam.is_shut_in(stairs, field, outline)
     and jam.is_shut_in(stairs, field, outline.flipped())
     and loser.route.ends_wedged(stairs, outline)
+    and jam.is_kept_below(stairs, field, outline, stairs.climb(loser.route.end().at) + 15.0)
 }
 
 // The winner gets through, the four others jam, and one of those is smaller than the winner. The

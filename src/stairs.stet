@@ -66,6 +66,9 @@ pub fn Stairs.pinch(self) -> F64 {
   @radiator.forward_of(@post) - @radiator.length - @post_radius
 }
 
+// How far up the stairs a point is, along both flights together. Only differences mean anything.
+pub fn Stairs.climb(self, p: Point) -> F64 { @lower.forward_of(p) - @upper.forward_of(p) }
+
 // The shortest distance from a shape to the walls, which is 0 if it overlaps one.
 pub fn Stairs.gap_to(self, shape: Polygon) -> F64 {
   var least = F64.infinity()

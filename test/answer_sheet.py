@@ -82,12 +82,16 @@ def parts_at(piece, p):
     return [name for name, fits in names.items() if fits]
 
 
+def losers_panel(answer, stairs, corner):
+    return Panel(answer, stairs, corner, 60 + 68j, 0.39)
+
+
 def check_loser(answer, stairs, piece, corner):
     caption = read_line(answer["decoration-black"], corner + 30 + 72j, 31 + 2.5j)
     assert caption == f"{piece.letter}: {piece.firm}", f"the panel of {piece.letter} says {caption}"
 
     # A starburst is a star with one of half the size inside it.
-    panel = Panel(answer, stairs, corner, 60 + 68j, 0.39)
+    panel = losers_panel(answer, stairs, corner)
     assert len(panel.orange) == 4 and all(s[0] == s[-1] for s in panel.orange), f"{piece.letter} lacks two starbursts"
     bursts = panel.orange[::2]
     centers = [2 * small[0] - big[0] for big, small in zip(bursts, panel.orange[1::2])]

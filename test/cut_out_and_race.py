@@ -14,7 +14,7 @@ from xml.etree import ElementTree
 from answer_sheet import check_answer
 from pieces import read_pieces
 from reading import read_line
-from shapes import along, area, crossings, depth, edges, height, middle
+from shapes import along, area, crossings, depth, edges, height
 from staircase import Staircase
 
 SVG = "{http://www.w3.org/2000/svg}"
@@ -68,8 +68,11 @@ def recut(polygon, extra):
     return list({complex(p.real // 0.7, p.imag // 0.7): p for p in exact}.values())
 
 
-def gets_through(stairs, polygon, extra):
-    """Tries every position and angle. Each bitmap is one big number, with a bit for each position."""
+def gets_through(stairs, polygon, extra, line=None):
+    """Whether the polygon's origin gets from the start to the finish, or to another line across the floor.
+
+    It tries every position and angle. Each bitmap is one big number, with a bit for each position.
+    """
     columns = int(280 / DOT)
 
     def bit(p):
@@ -83,12 +86,13 @@ def gets_through(stairs, polygon, extra):
                 bits |= ((1 << right - left) - 1) << row * columns + left
         return bits
 
-    start, finish = (sum({1 << bit(p) for p in along([end], 0.2)}) for end in (stairs.start, stairs.finish))
+    ends = stairs.start, line or stairs.finish
+    start, finish = (sum({1 << bit(p) for p in along([end], 0.2)}) for end in ends)
     floor = bitmap(stairs.floor) | start | finish
     solid = bitmap(stairs.walls[0]) | bitmap(stairs.walls[1])
 
-    center = max((middle(polygon) + x for x in range(-20, 21)), key=lambda p: depth(polygon, p))
-    rim = [p - center for p in recut(polygon, extra)]
+    assert depth(polygon, 0j) > 10, "the origin isn't in the body"
+    rim = recut(polygon, extra)
     free = []
     for angle in range(ANGLES):
         blocked = 0

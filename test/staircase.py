@@ -1,5 +1,5 @@
 """The stairs, as far as they can be told from the two walls' cutting lines."""
-from shapes import Pose, cross, gap
+from shapes import Pose, cross, depth, gap
 
 
 class Staircase:
@@ -26,6 +26,14 @@ class Staircase:
         threshold = (self.room[0] + self.room[-1]) / 2
         inward = sum(self.room[3:5]) / 2 - threshold
         self.doorway = Pose(threshold, inward / abs(inward))
+
+    def line_above(self, p, climb):
+        """The line across the floor that's `climb` mm farther up than p, along both flights together."""
+        rise = self.lower.turn - self.upper.turn
+        on_line = p + climb / rise.conjugate()
+        ends = (on_line + rise * 1j * step / 4 for step in range(-400, 401))
+        on_floor = [end for end in ends if depth(self.floor, end) > 0]
+        return on_floor[0], on_floor[-1]
 
     def gaps(self, stroke):
         return [gap(stroke, wall) for wall in self.walls]
