@@ -23,7 +23,7 @@ Plot at 100%, and not "fit to page". Everything is a pen stroke, including the l
 - The winner has a route around the turn that stays 1.5 mm from the walls at every moment. If it swaps ends, the end that led goes over 20 mm into the doorway.
 - Each loser jams even with 1.5 mm trimmed off all round, whichever end goes first and whichever face is up.
 - Some loser has at least 5% less paper than the winner, and is at least 6 mm shorter.
-- Each loser's attempt passes through no wall, and ends past the post, within 2 mm of both walls.
+- Each loser's attempt passes through no wall, and ends past the post, within 2 mm of both walls. Face up and cut on its line, the loser can't get 15 mm farther.
 
 **Proved.** The search only returns a race that has passed those checks. What passing means is claimed apart from the code that checks it, but the proofs stop at the geometry.
 
@@ -32,6 +32,7 @@ Plot at 100%, and not "fit to page". Everything is a pen stroke, including the l
 | The winner's route starts wholly below the stairs, ends wholly above them, and crosses the turn an odd number of times. No moment is skipped: each follows a measured pose, by less travel than that pose had to spare beyond 1.5 mm. | Placing a shape, measuring its gap to the walls and its travel, and telling a crossing. |
 | There are four losers. For each, face up and face down, no walk through the open cells of a grid of positions and angles leads from the lower flight to the upper. Each starting place is tried at every angle of the grid. | That a cell is only closed if the wardrobe fits nowhere in it with 1.5 mm trimmed off, and that the starts and goals span the flights. |
 | Each loser's attempt starts below the stairs, is measured as the winner's is but with no margin, and ends past the post, within 2 mm of each wall. | The same measuring. |
+| On that grid, face up and with nothing trimmed off, no walk takes a loser 15 mm past the end of its attempt. | The closing of cells, as above, and measuring how far up a cell is. |
 | Some loser has 5% less paper than the winner, and is 6 mm shorter. | Measuring an area, and that an outline has its stated height. |
 | A winner that swaps ends has passed the doorway check. | Telling which end leads, and the doorway check itself. |
 | The five lettered wardrobes are the race's five, each with its own letter and firm. Just the race's winner is marked as the winner. | Drawing and lettering them. |
@@ -45,6 +46,7 @@ The compiler also keeps the clock, files and fresh randomness away from the code
   - Each piece's letter and firm match its caption and its panel on the answer.
   - Each fan is of the right piece and clear of the walls, each starburst is where a loser touches, and the part that's blamed is there.
   - The printed directions are what the winner's drawing does.
+- test/push_the_losers.py pushes the saved losers of three seeds on the same grid, and none gets 15 mm past its starbursts. slow/more_seeds.sh runs that too.
 - About nine winners in ten reverse in the doorway. The tests ask for 16 to 19 of 20 seeds. slow/many_answers.py asks for 170 to 190 of 200, and makes all the checks above on those, except the race on the grid.
 - The search for a race ends, and two runs of one seed save the same files.
 

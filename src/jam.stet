@@ -41,6 +41,17 @@ fn jams_this_side_up(stairs: Stairs, field: Field, outline: Polygon) -> Bool {
   maze.explore(Boxes(stairs, field, outline), cells_on_gate(stairs)).goal is none
 }
 
+// Whether the wardrobe, cut on its line and with this side up, is certain not to get its origin
+// beyond `climb`, whichever end goes first.
+pub fn never_passes(stairs: Stairs, field: Field, outline: Polygon, climb: F64) -> Bool {
+  require outline.depth(point(0.0, 0.0)) > 0.0
+
+  claim if result { is_kept_below(stairs, field, outline, climb) }
+
+  boxes = Boxes(stairs, field, outline, trim: 0.0, finish: climb)
+  maze.explore(boxes, cells_on_gate(stairs)).goal is none
+}
+
 // With nothing trimmed off, no walk through open boxes leads from the lower gate to beyond `climb`.
 pub spec fn is_kept_below(stairs: Stairs, field: Field, outline: Polygon, climb: F64) -> Bool {
   boxes = Boxes(stairs, field, outline, trim: 0.0, finish: climb)

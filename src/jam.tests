@@ -17,6 +17,17 @@ test "a plank that's 1.2 mm bigger than that all round is a jam" {
   expect always_jams(stairs, Field(stairs.walls), plank(35.0 + 5.4, longest + 5.4))
 }
 
+test "a plank isn't said to stop short of where it gets, or to get much farther" {
+  // It's 1 mm too wide for a neck in the lower flight, or has 0.02 mm to spare.
+  (gap, is_stopped) = each((39.0, true), (40.02, false))
+  var stairs = bare_turn()
+  stairs.walls.push(geometry.rectangle(0.0, 60.0, 50.0 - gap, 80.0))
+  field = Field(stairs.walls)
+  at_neck = stairs.climb(point(29.5, 80.0 + 35.0))
+  expect not never_passes(stairs, field, plank(40.0, 70.0), at_neck - 0.1)
+  expect never_passes(stairs, field, plank(40.0, 70.0), at_neck + 15.0) == is_stopped
+}
+
 test "a shape that only jams one side up isn't called a jam" {
   var rng = random.new(4)
   stairs = Stairs.random(edit rng)

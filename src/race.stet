@@ -4,6 +4,7 @@ import parallel
 import random { Rng }
 import ./clearance { Field }
 import ./dice
+import ./geometry { Polygon }
 import ./jam
 import ./route { Route }
 import ./stairs { Stairs }
@@ -60,7 +61,19 @@ fn loses(stairs: Stairs, field: Field, loser: Attempt) -> Bool {
   claim if result { sticks(stairs, field, loser) }
 
   outline = loser.wardrobe.outline()
-  loser.route.wedges(stairs, outline) and jam.always_jams(stairs, field, outline)
+  loser.route.wedges(stairs, outline)
+    and jam.always_jams(stairs, field, outline)
+    and goes_no_farther(stairs, field, outline, loser.route)
+}
+
+// An attempt can end in a squeeze that's too tight for its search, and yet loose enough for a
+// player. This rules that out, to within about a starburst.
+fn goes_no_farther(stairs: Stairs, field: Field, outline: Polygon, attempt: Route) -> Bool {
+  claim if result {
+    jam.is_kept_below(stairs, field, outline, stairs.climb(attempt.end().at) + 15.0)
+  }
+
+  jam.never_passes(stairs, field, outline, stairs.climb(attempt.end().at) + 15.0)
 }
 
 // Smaller by enough to see: it has 5% less paper, and is 6 mm shorter.
@@ -185,7 +198,8 @@ fn find_loser(
     ) else continue
     outline = wardrobe.outline()
     if jam.always_jams(stairs, field, outline)
-        and route.best_attempt(stairs, field, outline) is some(found) {
+        and route.best_attempt(stairs, field, outline) is some(found)
+        and goes_no_farther(stairs, field, outline, found) {
       return Attempt { wardrobe, route: found }
     }
   }

@@ -77,7 +77,7 @@ test "a wardrobe is plainly smaller only if it's shorter and has less paper" {
 
 test "a winner that swaps ends outside the doorway is refused" {
   set_time_limit(300s)
-  var race = Race.for_seed(6)
+  var race = Race.for_seed(9)
   expect not race.winner.route.swaps_ends(race.stairs)
 
   // It spins on the table, once it's well clear of the top of the stairs.

@@ -158,4 +158,4 @@ if __name__ == "__main__":
             check_seed(each)
     else:
         # One winner reverses after going in feet first, one after cornice first, and one swings straight around.
-        assert [check_seed(each) for each in ("3", "4", "6")] == [True, True, False], "pick seeds of each kind again"
+        assert [check_seed(each) for each in ("3", "4", "9")] == [True, True, False], "pick seeds of each kind again"
