@@ -14,7 +14,7 @@ from xml.etree import ElementTree
 from answer_sheet import check_answer
 from pieces import read_pieces
 from reading import read_line
-from shapes import along, area, crossings, depth, edges, height
+from shapes import along, area, corners, crossings, depth, edges, height, within
 from staircase import Staircase
 
 SVG = "{http://www.w3.org/2000/svg}"
@@ -115,6 +115,19 @@ def gets_through(stairs, polygon, extra, line=None):
     return False
 
 
+def check_rules(black, walls):
+    """The players are told to run the race that's checked. A loser's nose can reach the word FINISH."""
+    words = [s for s in within(black, 32j, 210 + 280j) if s[:-1] not in walls]
+    low, high = corners(sum(words, []))
+
+    # The lines below the heading are 3 mm high and 7.5 mm apart.
+    count = round((high - low).imag / 7.5) - 1
+    centers = [complex((low + high).real / 2, high.imag - 1.5 - 7.5 * i) for i in range(count)]
+    rules = " ".join(read_line(words, center, 40 + 3j) for center in reversed(centers))
+    for rule in ("FLAT", "IN AT START", "ALL THE WAY OUT PAST FINISH", "NO LIFTING OR BENDING"):
+        assert rule in rules, f"the rules don't say {rule!r}: {rules}"
+
+
 def cut_out(seed):
     """Saves and checks a seed's sheets, and returns the stairs, the pieces and the answer."""
     subprocess.run([os.environ["PROGRAM"], seed, "--out", "sheets"], check=True, stdout=subprocess.DEVNULL)
@@ -128,6 +141,7 @@ def cut_out(seed):
     walls, pieces = wall_sheet["cut"], read_pieces(wardrobes)
     assert len(walls) == 2 and len(pieces) == 5
     assert all(wall + wall[:1] in floor["decoration-black"] for wall in walls), "the glue guide is wrong"
+    check_rules(floor["decoration-black"], walls)
     stairs = Staircase(walls)
     for flight, sign in ((stairs.lower, "START"), (stairs.upper, "FINISH")):
         assert read_line(floor["decoration-orange"], flight.place([17])[0], 15 + 3j) == sign
