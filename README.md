@@ -14,7 +14,7 @@ That saves race number 7 as four A4 sheets, and lists them. It usually takes a f
 | `7-wardrobes.svg` | one for the table, on thick card | cut out all five |
 | `7-answer.svg` | one | keep it face down |
 
-Shout go, grab a wardrobe, and slide it flat from start to finish on your own stairs. If it sticks, grab another. The answer traces every attempt as a fan of outlines, with starbursts where the losers wedge.
+Shout go, grab a wardrobe, and slide it flat up your own stairs: in at the start, and all the way out past the finish. Just touching the word FINISH doesn't count, since some losers can. If it sticks, grab another. The answer traces every attempt as a fan of outlines, with starbursts where the losers wedge.
 
 Plot at 100%, and not "fit to page". Everything is a pen stroke, including the lettering. Each pen has its own Inkscape layer: 1 to 3 are black, blue and orange decoration, and 4 has the red cutting lines, which decoration stays 1 mm away from.
 
@@ -45,7 +45,7 @@ The compiler also keeps the clock, files and fresh randomness away from the code
   - With 1.5 mm trimmed off, just one piece gets through, on a grid of 0.5 mm and 1 degree. That one can follow the answer's fan with the whole 1.5 mm to spare, by exact geometry.
   - Each piece's letter and firm match its caption and its panel on the answer.
   - Each fan is of the right piece and clear of the walls, each starburst is where a loser touches, and the part that's blamed is there.
-  - The printed directions are what the winner's drawing does.
+  - The printed rules ask for all the way out, and the printed directions are what the winner's drawing does.
 - test/push_the_losers.py pushes the saved losers of three seeds on the same grid, and none gets 15 mm past its starbursts. slow/more_seeds.sh runs that too.
 - About nine winners in ten reverse in the doorway. The tests ask for 16 to 19 of 20 seeds. slow/many_answers.py asks for 170 to 190 of 200, and makes all the checks above on those, except the race on the grid.
 - The search for a race ends, and two runs of one seed save the same files.

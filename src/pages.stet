@@ -82,11 +82,13 @@ fn standing_place(index: Int) -> Point {
   point(41.0 + F64(index % 3) * 64.0, 148.0 + F64(index / 3) * 126.0)
 }
 
+// A loser's nose may reach the word "finish", so these have to ask for more than that.
 const rule_lines: List<Text> = [
   "Shout go!",
   "Grab a wardrobe.",
-  "Slide it flat from",
-  "start to finish.",
+  "Slide it flat, in at",
+  "start and all the way",
+  "out past finish.",
   "No lifting or bending.",
   "Stuck? Grab another.",
   "Only one goes up.",
@@ -97,7 +99,7 @@ fn rules(stairs: Stairs) -> Art {
   middle = crook(stairs)
   var art = Art {}
   for i, line in rule_lines {
-    at = middle + point(0.0, F64(i - 3) * 7.5)
+    at = middle + point(0.0, (F64(i) - F64(rule_lines.size - 1) / 2.0) * 7.5)
     art.add(
       if i == 0 {
         lettering.text(line, at - point(0.0, 3.0), 6.0)
