@@ -18,3 +18,7 @@ fi
 seed=$("$PROGRAM" --out picked | sed -n 's/-walls.svg$//p')
 "$PROGRAM" "$seed" --out repeated > /dev/null
 diff -r picked repeated
+
+# All four sheets are saved even if nobody reads the list, as after `| head -1`.
+"$PROGRAM" 7 --out unlisted | true
+diff -r first unlisted
