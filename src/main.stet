@@ -39,6 +39,9 @@ fn save_sheets(seed: Seed, folder: Path) {
 }
 
 fn main() -> u8 {
+  // A closed pipe ends the program, so nothing is printed until the whole set is saved.
+  claim before Console.print(_) { save_sheets returned _ }
+
   options = cli.read<Options>("went-up") catch e { return cli.report(e) }
   seed = options.seed else Random.below(1_000_000)
   save_sheets(seed, options.out.path()) catch e { return io.report(1, "went-up: {e}") }
