@@ -21,5 +21,5 @@
 - A winner either reverses in the doorway or keeps the same end first all the way. One that keeps going may still swing its tail over the threshold.
 - The answer shows each loser's farthest attempt face up, which isn't the only place where it can stick. Cut on its line, its middle can't get 15 mm farther than that, counted along both flights together. One that's cut too small or turned face down may stick farther up.
 - Sheets that are already in the folder under the same names are replaced.
-- It exits with 2 for a bad command line, and with 1 if it can't save a sheet.
+- It exits with 2 for a bad command line, and with 1 if it can't save a sheet. Then it lists none, though the earlier sheets stay saved.
 - A seed's race may change from one version of the program to the next, so plot a whole set with one version.

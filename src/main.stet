@@ -29,13 +29,17 @@ fn sheets_for(seed: Seed) -> List<(Text, Sheet)> uses nothing {
   ]
 }
 
-fn save_sheets(seed: Seed, folder: Path) {
+// Returns the files' names.
+fn save_sheets(seed: Seed, folder: Path) -> List<Text> {
   io.make_folders(folder)
+  var file_names = List<Text>()
   for (name, sheet) in sheets_for(seed) {
     file_name = "{seed}-{name}.svg"
     io.save("{folder}/{file_name}", sheet.svg())
-    Console.print(file_name)
+    file_names.push(file_name)
   }
+
+  file_names
 }
 
 fn main() -> u8 {
@@ -44,6 +48,7 @@ fn main() -> u8 {
 
   options = cli.read<Options>("went-up") catch e { return cli.report(e) }
   seed = options.seed else Random.below(1_000_000)
-  save_sheets(seed, options.out.path()) catch e { return io.report(1, "went-up: {e}") }
+  saved = save_sheets(seed, options.out.path()) catch e { return io.report(1, "went-up: {e}") }
+  for file_name in saved { Console.print(file_name) }
   0
 }
