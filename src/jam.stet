@@ -30,9 +30,9 @@ pub fn always_jams(stairs: Stairs, field: Field, outline: Polygon) -> Bool {
   jams_this_side_up(stairs, field, outline) and jams_this_side_up(stairs, field, outline.flipped())
 }
 
-// No walk through open boxes leads from the lower gate to the upper one.
+// With 1.5 mm trimmed off, no walk through open boxes leads from the lower gate to the upper one.
 pub spec fn is_shut_in(stairs: Stairs, field: Field, outline: Polygon) -> Bool {
-  maze.has_no_way_through(Boxes(stairs, field, outline), cells_on_gate(stairs))
+  maze.has_no_way_through(Boxes(stairs, field, outline, trim: 1.5), cells_on_gate(stairs))
 }
 
 fn jams_this_side_up(stairs: Stairs, field: Field, outline: Polygon) -> Bool {

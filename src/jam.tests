@@ -65,16 +65,16 @@ test "a closed box has no pose that the trimmed wardrobe fits in" {
   expect fitting > 300
 }
 
-// A point where a wall hits the wardrobe even with 1.5 mm trimmed off, or within 0.01 mm of that.
+// A point where a wall hits the wardrobe even with `trim` cut off, or within 0.01 mm of that.
 // It walks along the walls themselves, and uses no discs or field.
-fn snag(stairs: Stairs, outline: Polygon, pose: Pose) -> Point? {
+fn snag(stairs: Stairs, outline: Polygon, trim: F64, pose: Pose) -> Point? {
   placed = outline.placed(pose)
   for edge in stairs.walls.flat_map(wall => wall.edges()) {
     length = distance(edge.from, edge.to)
     var done = 0.0
     while done < length {
       p = edge.from.mix(edge.to, done / length)
-      spare = 1.5 - placed.depth(p)
+      spare = trim - placed.depth(p)
       if spare < 0.01 { return p }
       done += spare
     }
@@ -85,12 +85,12 @@ fn snag(stairs: Stairs, outline: Polygon, pose: Pose) -> Point? {
 
 // Shoves the trimmed wardrobe from a pose that fits toward one that doesn't. Returns the last pose
 // that fits, and the point of the wall that stops it.
-fn shove(stairs: Stairs, outline: Polygon, from: Pose, toward: Pose) -> (Pose, Point)? {
-  if snag(stairs, outline, from) is not none { return none }
-  var free = from, stuck = toward, stop = try snag(stairs, outline, toward)
+fn shove(stairs: Stairs, outline: Polygon, trim: F64, from: Pose, toward: Pose) -> (Pose, Point)? {
+  if snag(stairs, outline, trim, from) is not none { return none }
+  var free = from, stuck = toward, stop = try snag(stairs, outline, trim, toward)
   for _ in 0..10 {
     halfway = free.mix(stuck, 0.5)
-    if snag(stairs, outline, halfway) is some(p) {
+    if snag(stairs, outline, trim, halfway) is some(p) {
       (stuck, stop) = (halfway, p)
     } else {
       free = halfway
@@ -142,7 +142,7 @@ fn describe_touch(stairs: Stairs, wardrobe: Wardrobe, pose: Pose, stop: Point) -
 
 test "no box is closed on a trimmed wardrobe that just fits, against the post or the radiator" {
   set_time_limit(600s)
-  is_face_down = each(false, true)
+  (is_face_down, trim) = each((false, 1.5), (true, 1.5), (false, 0.0))
   var rng = random.new(if is_face_down { 1 } else { 2 }), touches = Map<Text, Int>()
 
   // This pairs each cornice with each kind of feet.
@@ -156,12 +156,13 @@ test "no box is closed on a trimmed wardrobe that just fits, against the post or
     wardrobe = Wardrobe { style, height: rng.between(64, 116) }
     outline = if is_face_down { wardrobe.outline().flipped() } else { wardrobe.outline() }
     field = Field(stairs.walls)
-    boxes = Boxes(stairs, field, outline)
+    boxes = Boxes(stairs, field, outline, trim)
     pinch = Pose { at: stairs.post.mix(stairs.radiator.near, 0.5), angle: 0.0 }
     for _ in 0..10_000 {
       from = jiggled(edit rng, pinch, 40.0, tau / 2.0)
       if stairs.room_at(from.at) < 10.0 { continue }
-      (pose, stop) = shove(stairs, outline, from, jiggled(edit rng, from, 8.0, 0.2)) else continue
+      (pose, stop) =
+        shove(stairs, outline, trim, from, jiggled(edit rng, from, 8.0, 0.2)) else continue
       if stairs.lower.forward_of(pose.at) < gate { continue }
       expect boxes.leaves_room_for(pose)
       if describe_touch(stairs, wardrobe, pose, stop) is some(touch) { touches.increment(touch) }
