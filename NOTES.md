@@ -2,9 +2,11 @@
 
 ## Open questions about the spec
 - **How much is "ordinary scissor work"?** We take 1.5 mm all round, for the wardrobe's cut, the wall's cut and the gluing together.
-- **What is "the smallest"?** We go by paper and by height: some loser has less paper than the winner, and is shorter too. That loser is wider, because something has to stop it.
+- **What is "the smallest"?** We go by paper and by height: some loser has less paper than the winner, and is shorter too. That loser is wider, because something has to stop it. So by height times overall width, the winner is the smallest in about four races in five, and by the area inside a rubber band, in two in five. Should either of those count too?
 - **Is face down still "lying flat"?** We say yes, so the losers have to jam face down too. The winner only has to get through face up.
 - **What is a "reverse into the doorway"?** We take it as a three-point turn: the end that leads goes over 20 mm past the threshold, and the other end leads from there on.
+- **Must the reverse be the only way?** We say no: the answer shows a way with 1.5 mm to spare. About one reversing winner in four can also squeeze around without swapping ends if it's cut on its line, as on seed 1.
+- **Must a loser's portrait show its letter?** We say no: a starburst may cover part of it, and the caption names it.
 
 ## Rules that must always hold
 1. One wardrobe can be slid from the bottom of the stairs to the top, even if I cut it 1.5 mm too big all round.

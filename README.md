@@ -1,11 +1,11 @@
 # It Went Up Somehow
 
-Plotter sheets for a cut-out race. Five firms of movers each have a paper wardrobe, and only one of those can be slid around the turn of the stairs. It's never the smallest, and about nine times in ten it has to duck into the doorway and reverse out.
+Plotter sheets for a cut-out race. Five firms of movers each have a paper wardrobe, and only one of those can be slid around the turn of the stairs. It's never the shortest, nor the one with the least paper. About nine times in ten, the answer has it duck into the doorway and reverse out.
 
     stet build -o tmp/went-up
     tmp/went-up 7 --out sheets
 
-That saves race number 7 as four A4 sheets, and lists them. It usually takes a few seconds, and sometimes twenty. A seed is any whole number from 0 up, and if you leave it out, you get a random one.
+That saves race number 7 as four A4 sheets, and lists them. It usually takes a few seconds, and sometimes twenty. A seed is any whole number from 0 to 2^63 - 1, and if you leave it out, you get a random one.
 
 | Sheet | Plot | Then |
 |-|-|-|
@@ -47,7 +47,7 @@ The compiler also keeps the clock, files and fresh randomness away from the code
   - Each fan is of the right piece and clear of the walls, each starburst is where a loser touches, and the part that's blamed is there.
   - The printed rules ask for all the way out, and the printed directions are what the winner's drawing does.
 - test/push_the_losers.py pushes the saved losers of three seeds on the same grid, and none gets 15 mm past its starbursts. slow/more_seeds.sh runs that too.
-- About nine winners in ten reverse in the doorway. The tests ask for 16 to 19 of 20 seeds. slow/many_answers.py asks for 170 to 190 of 200, and makes all the checks above on those, except the race on the grid.
+- About nine answers in ten reverse in the doorway. Nothing checks that the winner has no other way. The tests ask for 16 to 19 of 20 seeds. slow/many_answers.py asks for 170 to 190 of 200, and makes all the checks above on those, except the ones on the grid.
 - The search for a race ends, and two runs of one seed save the same files.
 
 Nobody has tried it with real card and scissors yet.
