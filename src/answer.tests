@@ -32,6 +32,13 @@ test "the blame goes to the part that touches" {
   expect parts == Part.all[..]
 }
 
+test "the underside of a cornice isn't a drawer, even after rounding" {
+  var rng = random.new(1)
+  style = Style { ..Style.random(edit rng, :pediment), width: 30.0, overhang: 6.0, pull: none }
+  wardrobe = Wardrobe { style, height: 90 }
+  expect part_at(wardrobe, point(21.0, wardrobe.body_top() + 1e-13)) == :cornice
+}
+
 test "the directions name the end that leads" {
   stairs = helpers.bare_turn()
   start = Pose { at: point(25.0, 200.0), angle: 0.0 }
