@@ -202,6 +202,9 @@ type Part = drawer | cornice | feet | front | back
 
 // The part that a point of the outline belongs to.
 fn part_at(wardrobe: Wardrobe, p: Point) -> Part {
+  // A wardrobe whose drawers are shut is never said to be caught by one.
+  claim if result == :drawer { wardrobe.style.pull is not none }
+
   if p.y <= wardrobe.body_top() { return :cornice }
   if p.y >= wardrobe.body_bottom() { return :feet }
   if p.x < 0.0 { return :back }

@@ -1,6 +1,7 @@
 import random
 import ./helpers
-import ./wardrobe { Style }
+import ./dice
+import ./wardrobe { Cornice, Height, Style }
 
 test "a fan follows its route evenly, from end to end" {
   way = Route { poses: [0.0, 13.0, 42.0].map(x => Pose { at: point(x, 0.0), angle: 0.0 }) }
@@ -37,6 +38,34 @@ test "the underside of a cornice isn't a drawer, even after rounding" {
   style = Style { ..Style.random(edit rng, :pediment), width: 30.0, overhang: 6.0, pull: none }
   wardrobe = Wardrobe { style, height: 90 }
   expect part_at(wardrobe, point(21.0, wardrobe.body_top() + 1e-13)) == :cornice
+}
+
+test "each edge of any wardrobe is blamed on its own part, wherever the wardrobe lies" (
+  seed: u32,
+  cornice: Cornice,
+  height: Height,
+) {
+  var rng = random.new(seed)
+  wardrobe = Wardrobe { style: Style.random(edit rng, cornice), height }
+  at = point(dice.between(edit rng, 10.0, 200.0), dice.between(edit rng, 10.0, 280.0))
+  pose = Pose { at, angle: rng.float() * tau }
+  for edge in wardrobe.outline().edges() {
+    ends = [edge.from, edge.to]
+    part: Part = if ends.all(p => p.y <= wardrobe.body_top()) {
+      :cornice
+    } else if ends.all(p => p.y >= wardrobe.body_bottom()) {
+      :feet
+    } else if ends.any(p => p.x == wardrobe.drawer_reach()) {
+      :drawer
+    } else if edge.from.x < 0.0 {
+      :back
+    } else {
+      :front
+    }
+
+    on_page = pose.place([edge.from.mix(edge.to, 0.5)])[0]
+    expect part_at(wardrobe, (on_page - pose.at).rotate(direction(-pose.angle))) == part
+  }
 }
 
 test "the directions name the end that leads" {
