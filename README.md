@@ -36,6 +36,7 @@ Plot at 100%, and not "fit to page". Everything is a pen stroke, including the l
 | Some loser has 5% less paper than the winner, and is 6 mm shorter. | Measuring an area, and that an outline has its stated height. |
 | A winner that swaps ends has passed the doorway check. | Telling which end leads, and the doorway check itself. |
 | The five lettered wardrobes are the race's five, each with its own letter and firm. Just the race's winner is marked as the winner. | Drawing and lettering them. |
+| A wardrobe whose drawers are shut isn't said to be caught by one. | Finding where it touches, and naming the other parts. |
 
 The compiler also keeps the clock, files and fresh randomness away from the code that turns a seed into sheets.
 

@@ -1,5 +1,5 @@
 #!/bin/sh
-# Cuts out and races more seeds than the gate has time for, which takes about eight minutes. Set PROGRAM
+# Cuts out and races more seeds than the gate has time for, which takes about ten minutes. Set PROGRAM
 # to the built program's full path.
 set -eu
 

@@ -205,8 +205,11 @@ fn part_at(wardrobe: Wardrobe, p: Point) -> Part {
   // A wardrobe whose drawers are shut is never said to be caught by one.
   claim if result == :drawer { wardrobe.style.pull is not none }
 
-  if p.y <= wardrobe.body_top() { return :cornice }
-  if p.y >= wardrobe.body_bottom() { return :feet }
+  // A cornice's underside is level with the top of the body, and p has been rounded.
+  rounding = 1e-6
+  if p.y <= wardrobe.body_top() + rounding { return :cornice }
+  if p.y >= wardrobe.body_bottom() - rounding { return :feet }
   if p.x < 0.0 { return :back }
-  if p.x > wardrobe.front_at(p.y).x + 1.0 { :drawer } else { :front }
+  is_open = wardrobe.style.pull is not none
+  if is_open and p.x > wardrobe.front_at(p.y).x + 1.0 { :drawer } else { :front }
 }
