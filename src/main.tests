@@ -22,9 +22,16 @@ test "a bad command line exits with 2" with scenarios {
   })
 }
 
+test "a missing folder is asked for by its option" with scenarios {
+  with_tool(() => {
+    outcome = run_command("5")
+    expect outcome.exit_code == 2 and outcome.stdout == "" and outcome.stderr.contains("--out")
+  })
+}
+
 test "a folder that can't be made exits with 1" with scenarios {
   with_tool(() => {
-    outcome = run_command("7 --out taken")
+    outcome = run_command(each("5 --out taken", "7 --out taken"))
     expect outcome.exit_code == 1 and outcome.stdout == "" and outcome.stderr.contains("taken")
   })
 }

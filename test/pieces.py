@@ -2,12 +2,13 @@
 from collections import namedtuple
 
 from reading import read_line
-from shapes import corners, height, middle, within
+from shapes import area, corners, height, middle, rubber_band, width, within
 
 CORNICE, FEET = 14, 7  # Their heights in mm.
 
 # The outline and the black lines on it are upright, with the origin in the middle of the body.
 Piece = namedtuple("Piece", "letter firm outline lines")
+Size = namedtuple("Size", "paper height box band")
 
 
 def body_of(piece):
@@ -40,3 +41,16 @@ def read_pieces(sheet):
     assert [piece.letter for piece in pieces] == list("ABCDE")
     assert len({piece.firm for piece in pieces}) == 5, "a firm has two wardrobes"
     return pieces
+
+
+def size_of(piece):
+    cut = piece.outline
+    return Size(area(cut), height(cut), height(cut) * width(cut), area(rubber_band(cut)))
+
+
+def check_not_smallest(pieces, winner):
+    """One and the same loser is smaller in all four ways, by the margins in NOTES.md."""
+    big, sizes = size_of(winner), [size_of(piece) for piece in pieces]
+    assert any(small.paper <= 0.95 * big.paper and small.height <= big.height - 6
+               and small.box <= 0.97 * big.box and small.band <= 0.97 * big.band
+               for small in sizes), f"no loser is plainly smaller than {winner.letter}: {sizes}"

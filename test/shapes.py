@@ -1,4 +1,5 @@
 """Plane geometry for the checker. A point is a complex number, and a polygon is a list of them."""
+import cmath
 import math
 from collections import namedtuple
 
@@ -51,6 +52,11 @@ def height(points):
     return (high - low).imag
 
 
+def width(points):
+    low, high = corners(points)
+    return (high - low).real
+
+
 def within(strokes, low, high):
     """The strokes that are wholly inside a rectangle."""
     return [s for s in strokes if all(low.real <= p.real <= high.real and low.imag <= p.imag <= high.imag for p in s)]
@@ -58,6 +64,20 @@ def within(strokes, low, high):
 
 def cross(a, b):
     return (a.conjugate() * b).imag
+
+
+def rubber_band(points):
+    """The points that a band touches, found by winding it from each to the next."""
+    band = [min(points, key=lambda p: (p.real, p.imag))]
+    heading = -1j
+    while True:
+        here = band[-1]
+        there = min((p for p in points if p != here),
+                    key=lambda p: (round(abs(cmath.phase((p - here) / heading)), 9), -abs(p - here)))
+        if there == band[0]:
+            return band
+        band.append(there)
+        heading = there - here
 
 
 def gap(stroke, polygon):
