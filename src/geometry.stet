@@ -52,6 +52,7 @@ pub fn Bounds.of(points: [Point]) -> Bounds {
 }
 
 pub fn Bounds.extent(self) -> Point { @high - @low }
+pub fn Bounds.area(self) -> F64 { @extent().x * @extent().y }
 pub fn Bounds.center(self) -> Point { @low.mix(@high, 0.5) }
 
 pub data Segment { from: Point, to: Point }
@@ -138,6 +139,24 @@ pub fn Polygon.area(self) -> F64 {
   var doubled = 0.0
   for edge in @edges() { doubled += edge.from.cross(edge.to) }
   doubled.abs() / 2.0
+}
+
+// The shape of a rubber band that's stretched around it: its convex hull.
+pub fn Polygon.rubber_band(self) -> Polygon {
+  rightward = @corners.sorted_by(p => (p.x, p.y))
+  Polygon { corners: half_band(rightward) + half_band(rightward.reversed()) }
+}
+
+// The clockwise way around some sorted points, from the first to just before the last.
+fn half_band(points: [Point]) -> List<Point> {
+  var band = List<Point>()
+  for p in points {
+    while band.last_items(2) is [a, b] and (b - a).cross(p - a) <= 0.0 { _ = band.pop() }
+    band.push(p)
+  }
+
+  _ = band.pop()
+  band
 }
 
 pub fn Polygon.contains(self, p: Point) -> Bool {

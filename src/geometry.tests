@@ -14,6 +14,11 @@ test "a notch counts as outside" {
   expect ell().flipped().contains(point(-25.0, 25.0))
 }
 
+test "a rubber band spans a notch, and the bounds take in all of it" {
+  expect ell().rubber_band().area() == 700.0 and ell().flipped().rubber_band().area() == 700.0
+  expect ell().bounds().area() == 900.0 and rectangle(-1.0, 2.0, 3.0, 9.0).bounds().area() == 28.0
+}
+
 test "the gap is measured from either polygon's corners" {
   in_notch = rectangle(12.0, 5.0, 20.0, 15.0)
   expect ell().gap_to(in_notch) == 2.0 and in_notch.gap_to(ell()) == 2.0

@@ -27,6 +27,21 @@ test "no wardrobe is a plain box: its front bows or a drawer sticks out" (
   })
 }
 
+test "a rubber band goes once around the whole outline, and only bends at its corners" (
+  seed: u32,
+  cornice: Cornice,
+  height: Height,
+) {
+  outline = seeded(seed, cornice, height).outline()
+  band = outline.rubber_band()
+  expect helpers.is_simple(band) and band.corners.all(p => outline.corners.has(p))
+  for edge in band.edges() {
+    expect outline.corners.all(p => (edge.to - edge.from).cross(p - edge.from) > -1e-9)
+  }
+
+  expect outline.area() < band.area() <= outline.bounds().area()
+}
+
 test "each cornice has its own outline" {
   outlines = Cornice.all.map(cornice => seeded(1, cornice, 90).outline())
   for i, outline in outlines { expect not outlines[..i].has(outline) }
