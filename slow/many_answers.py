@@ -12,12 +12,14 @@ from pathlib import Path
 sys.path.insert(0, str(Path(__file__).resolve().parent.parent / "test"))
 from answer_sheet import check_answer, headline
 from cut_out_and_race import cut_out
+from pieces import check_not_smallest
 
 
 def reverses(seed):
     try:
         stairs, pieces, answer = cut_out(str(seed))
         [named] = (piece for piece in pieces if piece.letter == headline(answer)[0])
+        check_not_smallest(pieces, named)
         return check_answer(answer, stairs, pieces, named)
     except Exception as error:
         raise AssertionError(f"seed {seed}: {error}") from error

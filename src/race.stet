@@ -27,10 +27,15 @@ pub spec fn Race.four_others_stick(self) -> Bool {
   @losers.size == 4 and every loser in @losers { sticks(@stairs, Field(@stairs.walls), loser) }
 }
 
+// Each area has 5 square mm to spare, so that it still holds once the sheet has rounded the lines.
 pub spec fn Race.winner_is_not_smallest(self) -> Bool {
+  big = @winner.wardrobe.outline()
   any loser in @losers {
+    small = loser.wardrobe.outline()
     loser.wardrobe.height + 6 <= @winner.wardrobe.height
-      and loser.wardrobe.outline().area() <= 0.95 * @winner.wardrobe.outline().area()
+      and small.area() + 5.0 <= 0.95 * big.area()
+      and small.bounds().area() + 5.0 <= 0.97 * big.bounds().area()
+      and small.rubber_band().area() + 5.0 <= 0.97 * big.rubber_band().area()
   }
 }
 

@@ -42,6 +42,22 @@ test "a rubber band goes once around the whole outline, and only bends at its co
   expect outline.area() < band.area() <= outline.bounds().area()
 }
 
+// A race's areas have 5 square mm to spare, which is half of that for each of two wardrobes.
+test "rounding to a sheet's 0.01 mm can't change an area by 2.5 square mm" (
+  seed: u32,
+  cornice: Cornice,
+  height: Height,
+) {
+  // An edge sweeps the most area if it moves by 0.005 mm both ways. The bounds and the band have
+  // less edge than the outline.
+  var swept = 0.0
+  for edge in seeded(seed, cornice, height).outline().edges() {
+    swept += 0.005 * ((edge.to.x - edge.from.x).abs() + (edge.to.y - edge.from.y).abs())
+  }
+
+  expect swept < 2.5
+}
+
 test "each cornice has its own outline" {
   outlines = Cornice.all.map(cornice => seeded(1, cornice, 90).outline())
   for i, outline in outlines { expect not outlines[..i].has(outline) }

@@ -12,9 +12,9 @@ from concurrent.futures import ProcessPoolExecutor
 from xml.etree import ElementTree
 
 from answer_sheet import check_answer
-from pieces import read_pieces
+from pieces import check_not_smallest, read_pieces
 from reading import read_line
-from shapes import along, area, corners, crossings, depth, edges, height, within
+from shapes import along, corners, crossings, depth, edges, within
 from staircase import Staircase
 
 SVG = "{http://www.w3.org/2000/svg}"
@@ -162,7 +162,7 @@ def check_seed(seed):
 
     # The bitmaps' dots use up to 0.5 mm of the winner's 1.5 mm. check_answer holds it to all of that.
     assert gets_through(stairs, winner.outline, 1.0), "the winner jams if it's cut too big"
-    assert any(area(each) < area(winner.outline) and height(each) < height(winner.outline) for each in face_up)
+    check_not_smallest(pieces, winner)
     return check_answer(answer, stairs, pieces, winner)
 
 
