@@ -81,9 +81,14 @@ fn goes_no_farther(stairs: Stairs, field: Field, outline: Polygon, attempt: Rout
   jam.never_passes(stairs, field, outline, stairs.climb(attempt.end().at) + 15.0)
 }
 
-// Smaller by enough to see: it has 5% less paper, and is 6 mm shorter.
+// Smaller by enough to see, however a player sizes it up.
 fn is_plainly_smaller(one: Wardrobe, other: Wardrobe) -> Bool {
-  one.outline().area() <= 0.95 * other.outline().area() and one.height <= other.height - 6
+  (small, big) = (one.outline(), other.outline())
+  rounding = 5.0  // This is the most that the sheet's rounding can do to two areas.
+  one.height <= other.height - 6
+    and small.area() + rounding <= 0.95 * big.area()
+    and small.bounds().area() + rounding <= 0.97 * big.bounds().area()
+    and small.rubber_band().area() + rounding <= 0.97 * big.rubber_band().area()
 }
 
 pub fn Race.for_seed(seed: Int) -> Race {
@@ -109,21 +114,19 @@ type Role =
 
 fn Role.suits(self, wardrobe: Wardrobe, winner: Wardrobe) -> Bool {
   match self {
-    :runt => is_plainly_smaller(wardrobe, winner)
+    // A drawer at the foot can usually be hooked around the post.
+    :runt => wardrobe.style.drawer_level == 0.0 and is_plainly_smaller(wardrobe, winner)
     // A winner's drawer is never far out, so it would stand out if most losers' were.
     :beanpole | :rival => (wardrobe.style.pull else 0.0) <= 10.0
   }
 }
 
-// Most staircases have a race, and this gives up on the others.
+// This gives up on a staircase that has no race, or whose race is hard to find.
 fn propose(edit rng: Rng) -> Race? {
   stairs = Stairs.random(edit rng)
   field = Field(stairs.walls)
   cornices = rng.sample(Cornice.all, 5)
-
-  // A winner that swings straight around is harder to cast, so these odds end up at about 1 in 10.
-  wants_reverse = rng.chance(0.75)
-  winner = try find_winner(edit rng, stairs, field, cornices[4], wants_reverse)
+  winner = try find_winner(edit rng, stairs, field, cornices[4])
 
   // The last role varies, so that the winner doesn't always have the same rank in size.
   roles = [
@@ -146,21 +149,20 @@ fn propose(edit rng: Rng) -> Race? {
 const most_trials = 10
 const most_sketches = 3000
 
-fn find_winner(
-  edit rng: Rng,
-  stairs: Stairs,
-  field: Field,
-  cornice: Cornice,
-  wants_reverse: Bool,
-) -> Attempt? {
-  height = if wants_reverse { 84 } else { 76 }
+// A short wardrobe seldom jams unless it's this wide.
+fn least_runt_width(stairs: Stairs) -> F64 { stairs.pinch() + 8.0 }
+
+// Most winners this tall reverse, and starting any taller leaves hardly any that don't.
+fn find_winner(edit rng: Rng, stairs: Stairs, field: Field, cornice: Cornice) -> Attempt? {
+  // It has to take more room than a runt, so the slimmer it is, the taller it starts.
+  runt_room = F64(least_height) * (least_runt_width(stairs) + 2.0)
   for trial in 0..most_trials {
     // Each trial is a little slimmer than the last, so the first to get through looks unlikely to.
     least_width = stairs.pinch() - 2.0 - F64(trial) * 0.8
+    height = geometry.steps_to_cover(runt_room, least_width)
     wardrobe =
       sketch(edit rng, cornice, height, height, each => is_about(each, least_width)) else continue
-    tallest = tallest_to_get_through(stairs, field, wardrobe) else continue
-    if tallest.reverses(stairs) == wants_reverse { return tallest }
+    if tallest_to_get_through(stairs, field, wardrobe) is some(tallest) { return tallest }
   }
 
   none
@@ -186,20 +188,21 @@ fn find_loser(
   role: Role,
   winner: Wardrobe,
 ) -> Attempt? {
-  (shortest, tallest, first_width) = match role {
-    :runt => (least_height, winner.height - 6, stairs.pinch() + 6.0)
-    :beanpole => (winner.height + 16, winner.height + 28, width(winner) - 3.0)
-    :rival => (winner.height - 10, winner.height + 10, stairs.pinch() + 2.0)
+  // Each trial is a little wider than the last, so the first to jam is a near miss. But a runt has
+  // no room to grow.
+  (shortest, tallest, first_width, growth) = match role {
+    :runt => (least_height, least_height + 2, least_runt_width(stairs), 0.0)
+    :beanpole => (winner.height + 16, winner.height + 28, width(winner) - 3.0, 1.0)
+    :rival => (winner.height - 10, winner.height + 10, stairs.pinch() + 2.0, 1.0)
   }
 
   for trial in 0..most_trials {
-    // Each trial is a little wider than the last, so the first to jam is a near miss.
     wardrobe = sketch(
       edit rng,
       cornice,
       min(shortest, most_height),
       min(tallest, most_height),
-      each => is_about(each, first_width + F64(trial)) and role.suits(each, winner),
+      each => is_about(each, first_width + F64(trial) * growth) and role.suits(each, winner),
     ) else continue
     outline = wardrobe.outline()
     if jam.always_jams(stairs, field, outline)

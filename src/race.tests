@@ -75,6 +75,46 @@ test "a wardrobe is plainly smaller only if it's shorter and has less paper" {
   )
 }
 
+// A flat-fronted wardrobe with a drawer open. It's `width + pull` wide, unless its cornice and feet
+// are wider than its body.
+fn flat(height: Height, width: F64, pull: F64, cornice: Cornice = :stepped) -> Wardrobe {
+  style = Style {
+    cornice,
+    front: :flat,
+    feet: if cornice == :stepped { :peg } else { :splayed },
+    doors: :paneled,
+    width,
+    overhang: 6.0,
+    bulge: 0.0,
+    drawer_level: 0.0,
+    pull,
+  }
+
+  Wardrobe { style, height }
+}
+
+test "a shorter wardrobe isn't plainly smaller if any one of its three areas is too big" {
+  big = flat(90, 30.0, 12.0)
+  (small, is_less) = each(
+    (flat(70, 30.0, 18.0), [true, true, true]),
+    (flat(82, 33.0, 5.0), [false, true, true]),
+    (flat(76, 29.0, 20.0), [true, false, true]),
+    (flat(78, 29.5, 7.0, :crown), [true, true, false]),
+  )
+
+  (one, other) = (small.outline(), big.outline())
+  expect (one.area() < 0.95 * other.area()) == is_less[0]
+  expect (one.bounds().area() < 0.97 * other.bounds().area()) == is_less[1]
+  expect (one.rubber_band().area() < 0.97 * other.rubber_band().area()) == is_less[2]
+  expect is_plainly_smaller(small, big) == not is_less.has(false)
+}
+
+test "3% less isn't enough if the sheet's rounding could undo it" {
+  // 97% of 90 by 40 is 72 by 48.5.
+  expect is_plainly_smaller(flat(72, 30.0, 18.4), flat(90, 30.0, 10.0))
+  expect not is_plainly_smaller(flat(72, 30.0, 18.499), flat(90, 30.0, 10.0))
+}
+
 test "a winner that swaps ends outside the doorway is refused" {
   set_time_limit(300s)
   var race = Race.for_seed(9)
@@ -87,7 +127,7 @@ test "a winner that swaps ends outside the doorway is refused" {
   expect not race.is_fair()
 }
 
-test "about nine winners in ten reverse, and just those lead into the room" {
+test "most winners reverse but not all, and just those lead into the room" {
   set_time_limit(1200s)
   var reversing = 0
   for seed in 0..20 {
