@@ -41,7 +41,7 @@ Plot at 100%, and not "fit to page". Everything is a pen stroke, including the l
 The compiler also keeps the clock, files and fresh randomness away from the code that turns a seed into sheets.
 
 **Only tested**
-- test/cut_out_and_race.py reads the saved sheets of three seeds, one of whose winners doesn't reverse. It shares no code with the program, but knows its font and layout. slow/more_seeds.sh does the same for 14 more.
+- test/cut_out_and_race.py reads the saved sheets of two seeds, one of whose winners doesn't reverse, and test/race_cornice_first.py gives it a third. It shares no code with the program, but knows its font and layout. slow/more_seeds.sh does the same for 14 more.
   - The sheets have nothing but strokes, stay on the page and keep decoration off the cuts.
   - With 1.5 mm trimmed off, just one piece gets through, on a grid of 0.5 mm and 1 degree. That one can follow the answer's fan with the whole 1.5 mm to spare, by exact geometry.
   - Each piece's letter and firm match its caption and its panel on the answer.

@@ -171,5 +171,5 @@ if __name__ == "__main__":
         for each in sys.argv[1:]:
             check_seed(each)
     else:
-        # One winner reverses after going in feet first, one after cornice first, and one swings straight around.
-        assert [check_seed(each) for each in ("3", "4", "9")] == [True, True, False], "pick seeds of each kind again"
+        # One winner reverses after going in feet first, and one swings straight around.
+        assert [check_seed(each) for each in ("3", "9")] == [True, False], "pick seeds of each kind again"
