@@ -15,6 +15,7 @@ None.
 - Ordinary scissor work is 1.5 mm all round, for the wardrobe's cut, the wall's cut and the gluing together.
 - Sizes are measured on the cutting lines. Height and width are overall, as a wardrobe stands on the sheet, with cornice, feet and any open drawer. The smaller loser may be wider than the winner.
 - A race has five wardrobes, each with a different cornice and a different firm.
+- One or two losers are only 64 to 66 mm tall, with their drawers halfway up.
 - Every loser fits onto the stairs, and gets its nose past the post before it wedges.
 - The doorway leads to a dead-end room across the outer corner. The radiator always faces the post.
 - A winner either reverses in the doorway or keeps the same end first all the way. One that keeps going may still swing its tail over the threshold.

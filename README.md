@@ -1,6 +1,6 @@
 # It Went Up Somehow
 
-Plotter sheets for a cut-out race. Five firms of movers each have a paper wardrobe, and only one of those can be slid around the turn of the stairs. It's never the shortest, nor the one with the least paper. About nine times in ten, the answer has it duck into the doorway and reverse out.
+Plotter sheets for a cut-out race. Five firms of movers each have a paper wardrobe, and only one of those can be slid around the turn of the stairs. It's never the smallest, whether you go by paper, by height, by height times width or by a rubber band around it. About 19 times in 20 (189 of seeds 0 to 199), the answer has it duck into the doorway and reverse out.
 
     stet build -o tmp/went-up
     tmp/went-up 7 --out sheets
@@ -22,7 +22,7 @@ Plot at 100%, and not "fit to page". Everything is a pen stroke, including the l
 **Checked on every run,** before any sheet is saved. A race that fails is thrown away.
 - The winner has a route around the turn that stays 1.5 mm from the walls at every moment. If it swaps ends, the end that led goes over 20 mm into the doorway.
 - Each loser jams even with 1.5 mm trimmed off all round, whichever end goes first and whichever face is up.
-- Some loser has at least 5% less paper than the winner, and is at least 6 mm shorter.
+- One and the same loser is at least 6 mm shorter than the winner, and has at least 5% less paper, 3% less height times width and 3% less area inside a rubber band.
 - Each loser's attempt passes through no wall, and ends past the post, within 2 mm of both walls. Face up and cut on its line, the loser can't get 15 mm farther.
 
 **Proved.** The search only returns a race that has passed those checks. What passing means is claimed apart from the code that checks it, but the proofs stop at the geometry.
@@ -33,7 +33,7 @@ Plot at 100%, and not "fit to page". Everything is a pen stroke, including the l
 | There are four losers. For each, face up and face down, no walk through the open cells of a grid of positions and angles leads from the lower flight to the upper. Each starting place is tried at every angle of the grid. | That a cell is only closed if the wardrobe fits nowhere in it with 1.5 mm trimmed off, and that the starts and goals span the flights. |
 | Each loser's attempt starts below the stairs, is measured as the winner's is but with no margin, and ends past the post, within 2 mm of each wall. | The same measuring. |
 | On that grid, face up and with nothing trimmed off, no walk takes a loser 15 mm past the end of its attempt. | The closing of cells, as above, and measuring how far up a cell is. |
-| Some loser has 5% less paper than the winner, and is 6 mm shorter. | Measuring an area, and that an outline has its stated height. |
+| One and the same loser is 6 mm shorter than the winner, and has 5% less paper, 3% less height times width and 3% less inside a rubber band. Each area has 5 square mm to spare. | Measuring an area, finding the bounds and the band, that an outline has its stated height, and that the spare covers the sheet's rounding. |
 | A winner that swaps ends has passed the doorway check. | Telling which end leads, and the doorway check itself. |
 | The five lettered wardrobes are the race's five, each with its own letter and firm. Just the race's winner is marked as the winner. | Drawing and lettering them. |
 | A wardrobe whose drawers are shut isn't said to be caught by one. | Finding where it touches, and naming the other parts. |
@@ -44,11 +44,12 @@ The compiler also keeps the clock, files and fresh randomness away from the code
 - test/cut_out_and_race.py reads the saved sheets of two seeds, one of whose winners doesn't reverse, and test/race_cornice_first.py gives it a third. It shares no code with the program, but knows its font and layout. slow/more_seeds.sh does the same for 14 more.
   - The sheets have nothing but strokes, stay on the page and keep decoration off the cuts.
   - With 1.5 mm trimmed off, just one piece gets through, on a grid of 0.5 mm and 1 degree. That one can follow the answer's fan with the whole 1.5 mm to spare, by exact geometry.
+  - One loser's cutting line is smaller than the winner's in all four ways, by the whole margins. test/size_them_up.py measures four more seeds.
   - Each piece's letter and firm match its caption and its panel on the answer.
   - Each fan is of the right piece and clear of the walls, each starburst is where a loser touches, and the part that's blamed is there.
   - The printed rules ask for all the way out, and the printed directions are what the winner's drawing does.
 - test/push_the_losers.py pushes the saved losers of three seeds on the same grid, and none gets 15 mm past its starbursts. slow/more_seeds.sh runs that too.
-- About nine answers in ten reverse in the doorway. Nothing checks that the winner has no other way. The tests ask for 16 to 19 of 20 seeds. slow/many_answers.py asks for 170 to 190 of 200, and makes all the checks above on those, except the ones on the grid.
+- Most answers reverse in the doorway, and some don't. Nothing checks that the winner has no other way. The tests ask for 16 to 19 of 20 seeds. slow/many_answers.py asks for 170 to 190 of 200, and makes all the checks above on those, except the ones on the grid.
 - The search for a race ends, and two runs of one seed save the same files.
 
 Nobody has tried it with real card and scissors yet.

@@ -1,5 +1,5 @@
 #!/usr/bin/env python3
-"""Checks 200 seeds' sheets, and that about nine winners in ten reverse. Set PROGRAM to the built program's full path.
+"""Checks 200 seeds' sheets, and that most winners reverse but not all. Set PROGRAM to the built program's full path.
 
 To save time it doesn't race the losers, which more_seeds.sh does. It takes about ten minutes.
 """
