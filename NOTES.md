@@ -10,6 +10,9 @@ None.
 4. The answer tells the truth: it names that winner, no outline in it passes through a wall, and each loser ends up wedged, at a place that I can't push it well past.
 5. My plotter can draw all of it: there are only pen strokes, all on the page, and decoration never shares a layer with a cutting line or touches one.
 6. A seed always gives the same sheets, so everyone races on the same stairs.
+7. Each round of a match is a whole race, and keeps all the rules above. No round mark comes within 1 mm of a cutting line.
+8. A seed's round is always the same race on that seed's usual stairs, however many rounds I ask for.
+9. No wardrobe comes twice in a match. Any two differ in cornice, front or feet.
 
 ## Other rules
 - Ordinary scissor work is 1.5 mm all round, for the wardrobe's cut, the wall's cut and the gluing together.
@@ -22,6 +25,12 @@ None.
 - A reverse is a three-point turn: the end that leads goes over 20 mm past the threshold, and the other end leads from there on. It needn't be the winner's only way.
 - The answer shows each loser's farthest attempt face up, which isn't the only place where it can stick. Cut on its line, its middle can't get 15 mm farther than that, counted along both flights together. One that's cut too small or turned face down may stick farther up.
 - A starburst may cover a loser's letter, since the caption names it.
-- Sheets that are already in the folder under the same names are replaced.
+- A match has 1 to 6 rounds, and every seed gives all six. Its stairs and walls are the seed's usual sheets, byte for byte.
+- Round 1 is the seed's usual race, with the same cutting lines, letters, firms and winner.
+- Letters and firms are dealt afresh each round, without regard to the last. So a firm may come back, and the same letter wins two rounds running about one time in five.
+- The headings and titles of a round's two sheets name the round, and not how many there are.
+- Each cut-out in a match shows its round, as R1 to R6, even if there's only one. The mark is at least 2.5 mm tall, no other stroke crosses it, and it hides neither the letter nor the firm. Winners and losers are marked alike.
+- The score sheet has five rows, with a column for a name, one for each round and one for the total. No box is under 15 mm either way. It gives away nothing about the wardrobes.
+- Sheets that are already in the folder under the same names are replaced. Other files are left alone, even the later rounds of a longer match.
 - It exits with 2 for a bad command line, and with 1 if it can't save a sheet. Then it lists none, though the earlier sheets stay saved.
 - A seed's race may change from one version of the program to the next, so plot a whole set with one version.
