@@ -1,5 +1,7 @@
 // A fair race, and the search for one: it draws stairs and wardrobes at random until they fit the
 // rules.
+part rematch
+
 import parallel
 import random { Rng }
 import ./clearance { Field }
@@ -8,7 +10,7 @@ import ./geometry { Polygon }
 import ./jam
 import ./route { Route }
 import ./stairs { Stairs }
-import ./wardrobe { Cornice, Height, Style, Wardrobe, least_height, most_height }
+import ./wardrobe { Cornice, Height, Look, Style, Wardrobe, least_height, most_height }
 
 // A wardrobe, and how it gets through or gets stuck.
 pub data Attempt { wardrobe: Wardrobe, route: Route }
@@ -121,24 +123,26 @@ fn Role.suits(self, wardrobe: Wardrobe, winner: Wardrobe) -> Bool {
   }
 }
 
+// The last role varies, so that the winner doesn't always have the same rank in size.
+fn cast(edit rng: Rng) -> List<Role> {
+  [Role.runt, :beanpole, :rival, dice.one_of(edit rng, [Role.runt, :runt, :beanpole, :rival])]
+}
+
+// What a wardrobe has to look like.
+data Brief { cornice: Cornice, unlike: List<Look> = [] }
+
 // This gives up on a staircase that has no race, or whose race is hard to find.
 fn propose(edit rng: Rng) -> Race? {
   stairs = Stairs.random(edit rng)
   field = Field(stairs.walls)
   cornices = rng.sample(Cornice.all, 5)
-  winner = try find_winner(edit rng, stairs, field, cornices[4])
-
-  // The last role varies, so that the winner doesn't always have the same rank in size.
-  roles = [
-    Role.runt,
-    :beanpole,
-    :rival,
-    dice.one_of(edit rng, [Role.runt, :runt, :beanpole, :rival]),
-  ]
+  winner = try find_winner(edit rng, stairs, field, Brief { cornice: cornices[4] })
+  roles = cast(edit rng)
   losers_seed = rng.next()
   losers = parallel.filled_by(roles.size, i => {
     var own_rng = random.stream(losers_seed, i)
-    find_loser(edit own_rng, stairs, field, cornices[i], roles[i], winner.wardrobe)
+    brief = Brief { cornice: cornices[i] }
+    find_loser(edit own_rng, stairs, field, brief, roles[i], winner.wardrobe)
   })
 
   if losers.any(loser => loser is none) { return none }
@@ -153,7 +157,7 @@ const most_sketches = 3000
 fn least_runt_width(stairs: Stairs) -> F64 { stairs.pinch() + 8.0 }
 
 // Most winners this tall reverse, and starting any taller leaves hardly any that don't.
-fn find_winner(edit rng: Rng, stairs: Stairs, field: Field, cornice: Cornice) -> Attempt? {
+fn find_winner(edit rng: Rng, stairs: Stairs, field: Field, brief: Brief) -> Attempt? {
   // It has to take more room than a runt, so the slimmer it is, the taller it starts.
   runt_room = F64(least_height) * (least_runt_width(stairs) + 2.0)
   for trial in 0..most_trials {
@@ -161,7 +165,7 @@ fn find_winner(edit rng: Rng, stairs: Stairs, field: Field, cornice: Cornice) ->
     least_width = stairs.pinch() - 2.0 - F64(trial) * 0.8
     height = geometry.steps_to_cover(runt_room, least_width)
     wardrobe =
-      sketch(edit rng, cornice, height, height, each => is_about(each, least_width)) else continue
+      sketch(edit rng, brief, height, height, each => is_about(each, least_width)) else continue
     if tallest_to_get_through(stairs, field, wardrobe) is some(tallest) { return tallest }
   }
 
@@ -184,7 +188,7 @@ fn find_loser(
   edit rng: Rng,
   stairs: Stairs,
   field: Field,
-  cornice: Cornice,
+  brief: Brief,
   role: Role,
   winner: Wardrobe,
 ) -> Attempt? {
@@ -199,7 +203,7 @@ fn find_loser(
   for trial in 0..most_trials {
     wardrobe = sketch(
       edit rng,
-      cornice,
+      brief,
       min(shortest, most_height),
       min(tallest, most_height),
       each => is_about(each, first_width + F64(trial) * growth) and role.suits(each, winner),
@@ -221,13 +225,14 @@ pub const most_width = 60.0
 // A random wardrobe that suits, if one turns up.
 fn sketch(
   edit rng: Rng,
-  cornice: Cornice,
+  brief: Brief,
   shortest: Height,
   tallest: Height,
   suits: fn(Wardrobe) -> Bool,
 ) -> Wardrobe? {
   for _ in 0..most_sketches {
-    style = Style.random(edit rng, cornice)
+    style = Style.random(edit rng, brief.cornice)
+    if brief.unlike.has(style.look()) { continue }
     wardrobe = Wardrobe { style, height: rng.between(shortest, tallest) }
     if width(wardrobe) <= most_width and suits(wardrobe) { return wardrobe }
   }

@@ -23,6 +23,11 @@ pub data Style {
   pull: F64?,         // how far the top drawer is open
 }
 
+// What tells two wardrobes apart at a glance.
+pub data Look { cornice: Cornice, front: Front, feet: Feet }
+
+pub fn Style.look(self) -> Look { Look { cornice: @cornice, front: @front, feet: @feet } }
+
 pub fn Style.random(edit rng: Rng, cornice: Cornice) -> Style {
   front = dice.one_of(edit rng, Front.all)
 

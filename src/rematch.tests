@@ -1,0 +1,25 @@
+// A round takes seconds to find, so one test tries everything on one short match. The scripts in
+// test/ and slow/ play whole ones.
+test "a match goes on from the seed's usual race, on its stairs, with new wardrobes" {
+  set_time_limit(600s)
+  races = rounds(3, 3)
+  expect races.size == 3 and races[0] == Race.for_seed(3) and races[..2] == rounds(3, 2)[..]
+  for race in races {
+    expect race.stairs == races[0].stairs and race.is_fair()
+    expect Set.of(race.looks().map(look => look.cornice)).size == 5
+  }
+
+  expect Set.of(races.flat_map(race => race.looks())).size == 15
+}
+
+test "a look that has been used is never sketched again" (seed: u32, cornice: Cornice) {
+  var rng = random.new(seed), used = List<Look>()
+  for _ in 0..20 {
+    wardrobe = sketch(edit rng, Brief { cornice, unlike: used }, 80, 90, _ => true)
+      else panic("four fronts and five kinds of feet make 20 looks")
+    used.push(wardrobe.style.look())
+  }
+
+  expect Set.of(used).size == 20 and used.all(look => look.cornice == cornice)
+  expect sketch(edit rng, Brief { cornice, unlike: used }, 80, 90, _ => true) is none
+}
