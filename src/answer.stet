@@ -5,7 +5,7 @@ import ./geometry { Point, Polygon, Pose, direction, point, rectangle, subdivide
 import ./lettering
 import ./lineup { Entrant }
 import ./pages
-import ./race { Attempt }
+import ./race { Attempt, Round }
 import ./route { Route }
 import ./sheet { Pen, Sheet }
 import ./stairs { Stairs }
@@ -13,8 +13,9 @@ import ./stairs_art
 import ./wardrobe { Wardrobe }
 import ./wardrobe_art
 
-pub fn sheet(seed: Int, stairs: Stairs, entrants: [Entrant]) -> Sheet {
-  var page = Sheet("It Went Up Somehow, no. {seed}: the answer"), losers_drawn = 0
+pub fn sheet(seed: Int, stairs: Stairs, entrants: [Entrant], round: Round? = none) -> Sheet {
+  name = pages.in_round("the answer", round)
+  var page = Sheet("It Went Up Somehow, no. {seed}: {name}"), losers_drawn = 0
   for entrant in entrants {
     if entrant.is_winner {
       draw_winner(edit page, stairs, entrant)
@@ -24,7 +25,7 @@ pub fn sheet(seed: Int, stairs: Stairs, entrants: [Entrant]) -> Sheet {
     }
   }
 
-  pages.titled(page, seed, "the answer", "Keep this face down until someone is through.")
+  pages.titled(page, seed, name, "Keep this face down until someone is through.")
 }
 
 // A framed window on the page, which shows the stairs around `focus` at a smaller scale.

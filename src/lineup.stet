@@ -1,6 +1,6 @@
 // The wardrobes as the players meet them: shuffled, lettered and hired out to rival firms.
 import random
-import ./race { Attempt, Race }
+import ./race { Attempt, Race, Round }
 
 pub data Entrant { letter: Text, firm: Text, attempt: Attempt, is_winner: Bool }
 
@@ -23,7 +23,8 @@ pub const firms: List<Text> = [
 
 const letters: List<Text> = ["A", "B", "C", "D", "E"]
 
-pub fn for_race(seed: Int, race: Race) -> List<Entrant> {
+// A single race has no round, and is dealt as a match's first round is.
+pub fn for_race(seed: Int, race: Race, round: Round? = none) -> List<Entrant> {
   require race.losers.size == 4
 
   // One entrant is marked as the winner. It's the race's, and each of the others is one of its
@@ -48,7 +49,7 @@ pub fn for_race(seed: Int, race: Race) -> List<Entrant> {
     }
   }
 
-  var rng = random.stream(seed, 1)
+  var rng = random.stream(seed, round else 1)
   hired = rng.sample(firms, 5)
   var order = [0, 1, 2, 3, 4]
   rng.shuffle(edit order)

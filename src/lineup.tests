@@ -40,3 +40,22 @@ test "every firm's name can be lettered" {
     expect not lettering.text(firm, point(0.0, 0.0), 3.0).strokes.is_empty()
   }
 }
+
+test "round 1 is dealt as the single race is" (seed: u32) {
+  expect for_race(seed, mock_race(), 1) == for_race(seed, mock_race())
+}
+
+test "a winner's letter and firm are no clue to the next round's" {
+  (race, round) = (mock_race(), each(2..=6))
+  var same_letter = 0, same_firm = 0
+  for seed in 0..500 {
+    [last, next] = (for_race(seed, race, round - 1) + for_race(seed, race, round)).filter(
+      it => it.is_winner
+    ) else panic("two rounds have two winners")
+    if last.letter == next.letter { same_letter += 1 }
+    if last.firm == next.firm { same_firm += 1 }
+  }
+
+  // Chance alone gives 100 and 36.
+  expect 70 < same_letter < 130 and 18 < same_firm < 54
+}

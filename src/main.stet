@@ -1,39 +1,53 @@
-// went-up [SEED] [--out FOLDER]
+// went-up [SEED] [--rounds N] [--out FOLDER]
 import cli
 import io
 import ./answer
 import ./lineup
 import ./pages
-import ./race { Race }
+import ./race { Race, Round }
 import ./sheet { Sheet }
 
 // Saves plotter sheets for a race to slide paper wardrobes around a stair turn.
 data Options {
-  seed: Seed?,    // a whole number that picks the race (default: a random one)
-  out: cli.File,  // the folder to save the sheets in
+  seed: Seed?,     // a whole number that picks the race (default: a random one)
+  rounds: Round?,  // save a match of 1 to 6 races on the same stairs
+  out: cli.File,   // the folder to save the sheets in
 }
 
-Options is cli.Cli { seed as "SEED", out as "-o --out FOLDER" }
+Options is cli.Cli {
+  seed as "SEED", rounds as "--rounds N", out as "-o --out FOLDER"
+}
 
 type Seed = Int where it >= 0
 
 // It can't reach a clock, a file or fresh randomness, so a seed always gives the same sheets.
-fn sheets_for(seed: Seed) -> List<(Text, Sheet)> uses nothing {
-  race = Race.for_seed(seed)
-  entrants = lineup.for_race(seed, race)
+fn sheets_for(seed: Seed, rounds: Round?) -> List<(Text, Sheet)> uses nothing {
+  races = race.rounds(seed, rounds else 1)
+  stairs = races[0].stairs
+  var sheets: List<(Text, Sheet)> = [
+    ("stairs", pages.floor(seed, stairs)),
+    ("walls", pages.walls(seed, stairs)),
+  ]
+
+  count = rounds else return sheets + race_sheets(seed, races[0], none)
+  for round in 1..=count { sheets.append(race_sheets(seed, races[round - 1], round)) }
+  sheets
+}
+
+fn race_sheets(seed: Seed, race: Race, round: Round?) -> List<(Text, Sheet)> {
+  entrants = lineup.for_race(seed, race, round)
+  prefix = if round is some(number) { "round-{number}-" } else { "" }
   [
-    ("stairs", pages.floor(seed, race.stairs)),
-    ("walls", pages.walls(seed, race.stairs)),
-    ("wardrobes", pages.wardrobes(seed, entrants)),
-    ("answer", answer.sheet(seed, race.stairs, entrants)),
+    ("{prefix}wardrobes", pages.wardrobes(seed, entrants, round)),
+    ("{prefix}answer", answer.sheet(seed, race.stairs, entrants, round)),
   ]
 }
 
 // Returns the files' names.
-fn save_sheets(seed: Seed, folder: Path) -> List<Text> {
+fn save_sheets(seed: Seed, rounds: Round?, folder: Path) -> List<Text> {
   io.make_folders(folder)
   var file_names = List<Text>()
-  for (name, sheet) in sheets_for(seed) {
+  for (name, sheet) in sheets_for(seed, rounds) {
     file_name = "{seed}-{name}.svg"
     io.save("{folder}/{file_name}", sheet.svg())
     file_names.push(file_name)
@@ -48,7 +62,10 @@ fn main() -> u8 {
 
   options = cli.read<Options>("went-up") catch e { return cli.report(e) }
   seed = options.seed else Random.below(1_000_000)
-  saved = save_sheets(seed, options.out.path()) catch e { return io.report(1, "went-up: {e}") }
+  saved = save_sheets(seed, options.rounds, options.out.path()) catch e {
+    return io.report(1, "went-up: {e}")
+  }
+
   for file_name in saved { Console.print(file_name) }
   0
 }

@@ -35,3 +35,33 @@ test "a folder that can't be made exits with 1" with scenarios {
     expect outcome.exit_code == 1 and outcome.stdout == "" and outcome.stderr.contains("taken")
   })
 }
+
+test "a match saves each round's two sheets, under titles that name it" with scenarios {
+  set_time_limit(600s)
+  with_tool(() => {
+    listed = """
+      23-stairs.svg
+      23-walls.svg
+      23-round-1-wardrobes.svg
+      23-round-1-answer.svg
+      23-round-2-wardrobes.svg
+      23-round-2-answer.svg
+
+      """
+    expect run_command("23 --rounds 2 --out match") == CommandResult { stdout: listed }
+    for round in 1..=2 {
+      for name in ["wardrobes", "answer"] {
+        expect read_file("match/23-round-{round}-{name}.svg") is some(svg)
+          and svg.contains("no. 23: round {round} - the {name}</title>")
+      }
+    }
+  })
+}
+
+test "any number of rounds but 1 to 6 is refused, and nothing is saved" with scenarios {
+  with_tool(() => {
+    outcome = run_command("5 --rounds {each("0", "7", "two", "-1", "1.5")} --out match")
+    expect outcome.exit_code == 2 and outcome.stdout == "" and outcome.stderr.contains("--rounds")
+    expect read_file("match/5-stairs.svg") is none
+  })
+}

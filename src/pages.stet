@@ -3,6 +3,7 @@ import ./art { Art }
 import ./geometry { Point, Pose, point }
 import ./lettering
 import ./lineup { Entrant }
+import ./race { Round }
 import ./sheet { Sheet }
 import ./stairs { Stairs }
 import ./stairs_art
@@ -15,6 +16,11 @@ pub fn titled(take sheet: Sheet, seed: Int, name: Str, footnote: Str) -> Sheet {
   height = lettering.height_to_fit(footnote, 188.0, 2.6)
   sheet.draw(:black, lettering.text(footnote, point(105.0, 285.5), height))
   sheet
+}
+
+// What a race's sheet is called. In a match, that includes its round.
+pub fn in_round(name: Str, round: Round?) -> Text {
+  if round is some(number) { "round {number} - {name}" } else { name }
 }
 
 pub fn floor(seed: Int, stairs: Stairs) -> Sheet {
@@ -44,7 +50,8 @@ pub fn walls(seed: Int, stairs: Stairs) -> Sheet {
 }
 
 // The wardrobes stand in two rows of three, where the last place has a word from the organizers.
-pub fn wardrobes(seed: Int, entrants: [Entrant]) -> Sheet {
+pub fn wardrobes(seed: Int, entrants: [Entrant], round: Round? = none) -> Sheet {
+  name = in_round("the wardrobes", round)
   outlines = entrants.map(entrant => entrant.attempt.wardrobe.outline())
   poses = List.filled_by(entrants.size, i => {
     bounds = outlines[i].bounds()
@@ -52,7 +59,7 @@ pub fn wardrobes(seed: Int, entrants: [Entrant]) -> Sheet {
   })
 
   cuts = List.filled_by(entrants.size, i => outlines[i].placed(poses[i]))
-  var sheet = Sheet("It Went Up Somehow, no. {seed}: the wardrobes", cuts)
+  var sheet = Sheet("It Went Up Somehow, no. {seed}: {name}", cuts)
   for i, entrant in entrants {
     decoration = wardrobe_art.decorate(entrant.attempt.wardrobe, entrant.letter, entrant.firm)
     sheet.draw(:black, decoration.lines.placed(poses[i]))
@@ -70,12 +77,7 @@ pub fn wardrobes(seed: Int, entrants: [Entrant]) -> Sheet {
     )
   }
 
-  titled(
-    sheet,
-    seed,
-    "the wardrobes",
-    "One for the whole table, on thick card. Cut on the red lines.",
-  )
+  titled(sheet, seed, name, "One for the whole table, on thick card. Cut on the red lines.")
 }
 
 fn standing_place(index: Int) -> Point {
