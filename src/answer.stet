@@ -174,7 +174,7 @@ fn fan(outline: Polygon, poses: [Pose]) -> Art {
 
 fn portrait(entrant: Entrant, pose: Pose) -> Art {
   wardrobe = entrant.attempt.wardrobe
-  var art = wardrobe_art.decorate(wardrobe, entrant.letter, entrant.firm).lines
+  var art = wardrobe_art.decorate(wardrobe, entrant.letter, entrant.firm, entrant.round).lines
   art.outline(wardrobe.outline())
   art.placed(pose)
 }

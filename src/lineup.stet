@@ -2,7 +2,13 @@
 import random
 import ./race { Attempt, Race, Round }
 
-pub data Entrant { letter: Text, firm: Text, attempt: Attempt, is_winner: Bool }
+pub data Entrant {
+  letter: Text,
+  firm: Text,
+  attempt: Attempt,
+  is_winner: Bool,
+  round: Round? = none,
+}
 
 pub const firms: List<Text> = [
   "Heave & Ho",
@@ -49,6 +55,9 @@ pub fn for_race(seed: Int, race: Race, round: Round? = none) -> List<Entrant> {
     }
   }
 
+  // Winners and losers are marked alike.
+  claim every entrant in result { entrant.round == round }
+
   var rng = random.stream(seed, round else 1)
   hired = rng.sample(firms, 5)
   var order = [0, 1, 2, 3, 4]
@@ -56,6 +65,6 @@ pub fn for_race(seed: Int, race: Race, round: Round? = none) -> List<Entrant> {
   List.filled_by(5, i => {
     is_winner = order[i] == 4
     attempt = if is_winner { race.winner } else { race.losers[order[i]] }
-    Entrant { letter: letters[i], firm: hired[i], attempt, is_winner }
+    Entrant { letter: letters[i], firm: hired[i], attempt, is_winner, round }
   })
 }

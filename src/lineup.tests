@@ -42,7 +42,8 @@ test "every firm's name can be lettered" {
 }
 
 test "round 1 is dealt as the single race is" (seed: u32) {
-  expect for_race(seed, mock_race(), 1) == for_race(seed, mock_race())
+  single = for_race(seed, mock_race())
+  expect for_race(seed, mock_race(), 1) == single.map(entrant => Entrant { ..entrant, round: 1 })
 }
 
 test "a winner's letter and firm are no clue to the next round's" {

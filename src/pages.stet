@@ -61,7 +61,8 @@ pub fn wardrobes(seed: Int, entrants: [Entrant], round: Round? = none) -> Sheet 
   cuts = List.filled_by(entrants.size, i => outlines[i].placed(poses[i]))
   var sheet = Sheet("It Went Up Somehow, no. {seed}: {name}", cuts)
   for i, entrant in entrants {
-    decoration = wardrobe_art.decorate(entrant.attempt.wardrobe, entrant.letter, entrant.firm)
+    decoration =
+      wardrobe_art.decorate(entrant.attempt.wardrobe, entrant.letter, entrant.firm, entrant.round)
     sheet.draw(:black, decoration.lines.placed(poses[i]))
     sheet.draw(if i % 2 == 0 { :orange } else { :blue }, decoration.color.placed(poses[i]))
     sheet.draw(

@@ -1,8 +1,10 @@
-// The decoration on a wardrobe: its doors, drawers and moldings, its letter and its firm's name.
+// The decoration on a wardrobe: its doors, drawers and moldings, its letter, its firm's name and
+// its round.
 import math { pi, tau }
 import ./art { Art, hatching }
 import ./geometry { Point, Polygon, Pose, arc, direction, distance, point, rectangle, subdivided }
 import ./lettering
+import ./race { Round }
 import ./wardrobe { Doors, Wardrobe, drawer_height }
 
 // The width of the side panel, and the distance of the black border from the cutting line.
@@ -12,8 +14,8 @@ const border = 1.3
 // The strokes for two pens, all inside the border.
 pub data Decoration { lines: Art, color: Art }
 
-pub fn decorate(wardrobe: Wardrobe, letter: Str, firm: Str) -> Decoration {
-  painted = body(wardrobe, firm)
+pub fn decorate(wardrobe: Wardrobe, letter: Str, firm: Str, round: Round? = none) -> Decoration {
+  painted = body(wardrobe, firm, round)
   var lines = painted.lines, color = painted.color
   (top, bottom) = (wardrobe.body_top(), wardrobe.body_bottom())
   for y in [top, top + 1.2, bottom - 1.2] { lines.line(point(-50.0, y), point(50.0, y)) }
@@ -44,7 +46,7 @@ fn sunburst(badge: Point, floor: F64) -> Art {
   art.trimmed(p => floor - 0.7 - p.y)
 }
 
-fn body(wardrobe: Wardrobe, firm: Str) -> Decoration {
+fn body(wardrobe: Wardrobe, firm: Str, round: Round?) -> Decoration {
   half = wardrobe.style.width / 2.0
   (left, right) = (side_width - half, half - border)
   (top, bottom) = (wardrobe.body_top() + 1.2, wardrobe.body_bottom() - 1.2)
@@ -62,7 +64,9 @@ fn body(wardrobe: Wardrobe, firm: Str) -> Decoration {
   for row in 0..2 {
     y = drawers_top + F64(row) * drawer_height
     front.lines.line(point(left, y), point(right + 1.0, y))
-    front.add_knobs(left, right, y + drawer_height / 2.0 - 0.4 * F64(row))
+    if row == 0 or round is none {
+      front.add_knobs(left, right, y + drawer_height / 2.0 - 0.4 * F64(row))
+    }
   }
 
   if drawers_bottom < bottom {
@@ -78,6 +82,8 @@ fn body(wardrobe: Wardrobe, firm: Str) -> Decoration {
     whole.open_drawer(left, reach - border, right - left, drawers_top)
   }
 
+  if round is some(number) { whole.lines.add(round_mark(wardrobe, number)) }
+
   name =
     lettering.text(firm, point(0.0, 0.0), lettering.height_to_fit(firm, bottom - top - 5.0, 3.6))
   side = point(-half + (border + side_width) / 2.0, (top + bottom) / 2.0)
@@ -85,12 +91,22 @@ fn body(wardrobe: Wardrobe, firm: Str) -> Decoration {
   whole
 }
 
-// The far edge of the front moves by the whole bow, and the near edge by less.
+// It takes the place of the lower drawer's knobs. That drawer is never open, and has nothing else
+// on it.
+fn round_mark(wardrobe: Wardrobe, round: Round) -> Art {
+  middle = point((side_width - border) / 2.0, wardrobe.drawers_top() + 1.5 * drawer_height - 0.4)
+  lettering.text("R{round}", on_bow(wardrobe, middle), 3.6)
+}
+
 fn bowed(flat: Art, wardrobe: Wardrobe) -> Art {
   if wardrobe.style.front == :flat { return flat }
-  width = wardrobe.style.width
   fine = Art { strokes: flat.strokes.map(stroke => subdivided(stroke, 2.0)) }
-  fine.mapped(p => point(p.x + wardrobe.bow_at(p.y) * (p.x / width + 0.5), p.y))
+  fine.mapped(p => on_bow(wardrobe, p))
+}
+
+// The far edge of the front moves by the whole bow, and the near edge by less.
+fn on_bow(wardrobe: Wardrobe, p: Point) -> Point {
+  point(p.x + wardrobe.bow_at(p.y) * (p.x / wardrobe.style.width + 0.5), p.y)
 }
 
 fn Decoration.add_knobs(edit self, left: F64, right: F64, y: F64) {

@@ -1,5 +1,6 @@
 import random
-import ./wardrobe { Cornice, Height, Style }
+import ./geometry { Bounds }
+import ./wardrobe { Cornice, Front, Height, Style }
 
 test "decoration stays inside the outline, clear of the scissors" (
   seed: u32,
@@ -14,4 +15,52 @@ test "decoration stays inside the outline, clear of the scissors" (
     expect art.strokes.size > 15
     expect art.strokes.all(stroke => stroke.all(p => outline.depth(p) > 1.1))
   }
+}
+
+// The mark is whole, tall enough, and over 1 mm from the cut. No other stroke comes within a pen's
+// width of its bounds, and it has taken the place of two knobs and nothing else.
+fn expect_clear_mark(wardrobe: Wardrobe, round: Round) {
+  mark = round_mark(wardrobe, round).strokes
+  marked = decorate(wardrobe, "A", "Grunt & Daughter", round)
+  expect mark.all(stroke => marked.lines.strokes.has(stroke))
+
+  Bounds { low, high } = Bounds.of(mark.flat_map(stroke => stroke))
+  plate = rectangle(low.x, low.y, high.x, high.y)
+  outline = wardrobe.outline()
+  expect high.y - low.y >= 2.5
+  expect subdivided(plate.closed(), 0.2).all(p => outline.depth(p) > 1.2)
+
+  others = marked.lines.strokes.filter(stroke => not mark.has(stroke))
+  expect (others + marked.color.strokes).all(stroke => {
+    subdivided(stroke, 0.2).all(p => plate.depth(p) < -0.5)
+  })
+
+  plain = decorate(wardrobe, "A", "Grunt & Daughter")
+  lost = plain.lines.strokes.filter(stroke => not others.has(stroke))
+  expect marked.color == plain.color and lost.size == 2
+  expect lost.all(stroke => stroke.all(p => (p.y - plate.bounds().center().y).abs() < 1.11))
+}
+
+test "any wardrobe has room for its round" (
+  seed: u32,
+  cornice: Cornice,
+  height: Height,
+  round: Round,
+) {
+  var rng = random.new(seed)
+  expect_clear_mark(Wardrobe { style: Style.random(edit rng, cornice), height }, round)
+}
+
+test "so do the narrowest ones, however steeply their fronts bow" {
+  var rng = random.new(1)
+  style = Style {
+    ..Style.random(edit rng, :crown),
+    front: each(Front.all),
+    width: 24.0,
+    bulge: each(3.5, 9.0),
+    drawer_level: each(0.0, 1.0),
+    pull: each(5.0, 20.0),
+  }
+
+  expect_clear_mark(Wardrobe { style, height: each(64, 80, 116) }, 6)
 }
