@@ -5,6 +5,7 @@ import ./answer
 import ./lineup
 import ./pages
 import ./race { Race, Round }
+import ./scores
 import ./sheet { Sheet }
 
 // Saves plotter sheets for a race to slide paper wardrobes around a stair turn.
@@ -31,6 +32,7 @@ fn sheets_for(seed: Seed, rounds: Round?) -> List<(Text, Sheet)> uses nothing {
 
   count = rounds else return sheets + race_sheets(seed, races[0], none)
   for round in 1..=count { sheets.append(race_sheets(seed, races[round - 1], round)) }
+  sheets.push(("scores", scores.sheet(seed, count)))
   sheets
 }
 

@@ -46,6 +46,7 @@ test "a match saves each round's two sheets, under titles that name it" with sce
       23-round-1-answer.svg
       23-round-2-wardrobes.svg
       23-round-2-answer.svg
+      23-scores.svg
 
       """
     expect run_command("23 --rounds 2 --out match") == CommandResult { stdout: listed }
