@@ -128,30 +128,51 @@ def check_rules(black, walls):
         assert rule in rules, f"the rules don't say {rule!r}: {rules}"
 
 
-def cut_out(seed):
-    """Saves and checks a seed's sheets, and returns the stairs, the pieces and the answer."""
-    subprocess.run([os.environ["PROGRAM"], seed, "--out", "sheets"], check=True, stdout=subprocess.DEVNULL)
-    sheets = {name: read_sheet(seed, name) for name in ("stairs", "walls", "wardrobes", "answer")}
-    for name, sheet in sheets.items():
-        assert read_line(sheet["decoration-blue"], 105 + 25.5j, 95 + 3j) == f"NO. {seed} - THE {name.upper()}"
-    floor, wall_sheet, wardrobes, answer = sheets.values()
-    assert "cut" not in floor and "cut" not in answer
+def read_headed(seed, name, number=None):
+    """Reads a sheet, which may be a round's, and checks that its heading says which it is."""
+    sheet = read_sheet(seed, f"round-{number}-{name}" if number else name)
+    heading = f"NO. {seed} - " + (f"ROUND {number} - " if number else "") + f"THE {name.upper()}"
+    assert read_line(sheet["decoration-blue"], 105 + 25.5j, 95 + 3j) == heading
+    return sheet
+
+
+def read_stairs(seed):
+    floor, wall_sheet = read_headed(seed, "stairs"), read_headed(seed, "walls")
+    assert "cut" not in floor
     check_cuts_are_apart(wall_sheet)
-    check_cuts_are_apart(wardrobes)
-    walls, pieces = wall_sheet["cut"], read_pieces(wardrobes)
-    assert len(walls) == 2 and len(pieces) == 5
+    walls = wall_sheet["cut"]
+    assert len(walls) == 2
     assert all(wall + wall[:1] in floor["decoration-black"] for wall in walls), "the glue guide is wrong"
     check_rules(floor["decoration-black"], walls)
     stairs = Staircase(walls)
     for flight, sign in ((stairs.lower, "START"), (stairs.upper, "FINISH")):
         assert read_line(floor["decoration-orange"], flight.place([17])[0], 15 + 3j) == sign
-    return stairs, pieces, answer
+    return stairs
+
+
+def read_race(seed, number=None):
+    """Returns the pieces and the answer, of a single race or of one round."""
+    wardrobes, answer = read_headed(seed, "wardrobes", number), read_headed(seed, "answer", number)
+    assert "cut" not in answer
+    check_cuts_are_apart(wardrobes)
+    pieces = read_pieces(wardrobes)
+    assert len(pieces) == 5
+    return pieces, answer
+
+
+def cut_out(seed):
+    """Saves and checks a seed's sheets, and returns the stairs, the pieces and the answer."""
+    subprocess.run([os.environ["PROGRAM"], seed, "--out", "sheets"], check=True, stdout=subprocess.DEVNULL)
+    return read_stairs(seed), *read_race(seed)
 
 
 def check_seed(seed):
     """Returns whether the winner reverses."""
     print(f"seed {seed}", flush=True)
-    stairs, pieces, answer = cut_out(seed)
+    return check_race(*cut_out(seed))
+
+
+def check_race(stairs, pieces, answer):
     face_up = [piece.outline for piece in pieces]
     face_down = [[-p.conjugate() for p in outline] for outline in face_up]
     with ProcessPoolExecutor(4) as pool:

@@ -1,8 +1,9 @@
 """The wardrobes as a player would cut them out, with what's written on them."""
+import math
 from collections import namedtuple
 
-from reading import read_line
-from shapes import area, corners, height, middle, rubber_band, width, within
+from reading import GLYPHS, read_line, starts_with
+from shapes import along, area, corners, depth, gap, height, middle, rubber_band, segments, width, within
 
 CORNICE, FEET = 14, 7  # Their heights in mm.
 
@@ -54,3 +55,49 @@ def check_not_smallest(pieces, winner):
     assert any(small.paper <= 0.95 * big.paper and small.height <= big.height - 6
                and small.box <= 0.97 * big.box and small.band <= 0.97 * big.band
                for small in sizes), f"no loser is plainly smaller than {winner.letter}: {sizes}"
+
+
+def look_of(piece):
+    """Its cornice, front and feet. Each kind of cornice or feet has its own number of corners."""
+    top, bottom = body_of(piece)
+    cornice = {10: "crown", 7: "pediment", 23: "bonnet", 27: "swan neck", 14: "battlements", 12: "stepped",
+               22: "pagoda"}[sum(p.imag < top + 0.02 for p in piece.outline)]
+    feet = {18: "bun", 12: "bracket", 10: "splayed", 6: "plinth",
+            8: "peg"}[sum(p.imag > bottom - 0.02 for p in piece.outline)]
+
+    # An open drawer's two outer corners are the only ones that are level with another, and beyond it.
+    side = [p for p in piece.outline if p.real > 0 and top + 0.02 < p.imag < bottom - 0.02]
+    bows = [((p.imag - top) / (bottom - top), p.real + piece.outline[0].real) for p in side
+            if not any(q.imag == p.imag and q.real < p.real for q in side)]
+    if all(abs(bow) < 0.03 for _, bow in bows):
+        return cornice, "flat", feet
+
+    def fits(curve):
+        bulge = sum(bow for _, bow in bows) / sum(curve(down) for down, _ in bows)
+        return all(abs(bow - bulge * curve(down)) < 0.05 for down, bow in bows)
+
+    curves = {"bowed": lambda down: math.sin(math.pi * down),
+              "pot-bellied": lambda down: math.sin(math.pi * down ** 2),
+              "serpentine": lambda down: math.sin(math.tau * down) ** 2}
+    [front] = (name for name, curve in curves.items() if fits(curve))
+    return cornice, front, feet
+
+
+def check_round_mark(sheet, cut, number):
+    """Returns the mark's height. The firm's name runs up the side, so the mark has the only upright R."""
+    strokes = within(sum((sheet[layer] for layer in sheet if layer != "cut"), []), *corners(cut))
+
+    def begins_r(i):
+        low, high = corners(strokes[i])
+        return high.imag > low.imag and starts_with(
+            [[(p - low) * 6 / (high - low).imag for p in s] for s in strokes[i:i + 2]], GLYPHS["R"])
+
+    [first] = filter(begins_r, range(len(strokes)))
+    mark = strokes[first:first + 2 + len(GLYPHS[str(number)])]
+    low, high = corners(sum(mark, []))
+    assert read_line(strokes, (low + high) / 2, (high - low) / 2 + 0.01 + 0.01j) == f"R{number}"
+    assert (high - low).imag >= 2.5, "a round mark is too small"
+    assert all(depth(cut, p) > 1 for s in mark for p in along(segments(s), 0.2)), "a round mark is near the cut"
+    plate = [low, complex(high.real, low.imag), high, complex(low.real, high.imag)]
+    assert all(gap(s, plate) > 0.35 for s in strokes if s not in mark), "a stroke touches a round mark"
+    return (high - low).imag

@@ -11,7 +11,10 @@ MOST_CLIMB = 15  # From NOTES.md.
 
 def check_seed(seed):
     print(f"seed {seed}", flush=True)
-    stairs, pieces, answer = cut_out(seed)
+    check_losers(*cut_out(seed))
+
+
+def check_losers(stairs, pieces, answer):
     losers = [piece for piece in pieces if piece.letter != headline(answer)[0]]
     with ProcessPoolExecutor(4) as pool:
         pushes = {}
