@@ -129,7 +129,11 @@ fn cast(edit rng: Rng) -> List<Role> {
 }
 
 // What a wardrobe has to look like.
-data Brief { cornice: Cornice, unlike: List<Look> = [] }
+data Brief {
+  cornice: Cornice,
+  unlike: List<Look> = [],
+  models: List<Style> = [],  // If there are any, it's a variation on one of them.
+}
 
 // This gives up on a staircase that has no race, or whose race is hard to find.
 fn propose(edit rng: Rng) -> Race? {
@@ -152,6 +156,8 @@ fn propose(edit rng: Rng) -> Race? {
 // How many wardrobes to try on one staircase for each part, and how many to sketch to find each.
 const most_trials = 10
 const most_sketches = 3000
+
+const tallest_runt = least_height + 2
 
 // A short wardrobe seldom jams unless it's this wide.
 fn least_runt_width(stairs: Stairs) -> F64 { stairs.pinch() + 8.0 }
@@ -195,7 +201,7 @@ fn find_loser(
   // Each trial is a little wider than the last, so the first to jam is a near miss. But a runt has
   // no room to grow.
   (shortest, tallest, first_width, growth) = match role {
-    :runt => (least_height, least_height + 2, least_runt_width(stairs), 0.0)
+    :runt => (least_height, tallest_runt, least_runt_width(stairs), 0.0)
     :beanpole => (winner.height + 16, winner.height + 28, width(winner) - 3.0, 1.0)
     :rival => (winner.height - 10, winner.height + 10, stairs.pinch() + 2.0, 1.0)
   }
@@ -231,7 +237,12 @@ fn sketch(
   suits: fn(Wardrobe) -> Bool,
 ) -> Wardrobe? {
   for _ in 0..most_sketches {
-    style = Style.random(edit rng, brief.cornice)
+    style = if brief.models.is_empty() {
+      Style.random(edit rng, brief.cornice)
+    } else {
+      dice.one_of(edit rng, brief.models).variation(edit rng, brief.cornice)
+    }
+
     if brief.unlike.has(style.look()) { continue }
     wardrobe = Wardrobe { style, height: rng.between(shortest, tallest) }
     if width(wardrobe) <= most_width and suits(wardrobe) { return wardrobe }

@@ -19,28 +19,48 @@ fn Race.looks(self) -> List<Look> {
   ([@winner] + @losers).map(attempt => attempt.wardrobe.style.look())
 }
 
+// How many searches for winners start from scratch. Stairs that outlast them pass so few wardrobes
+// that the search turns to the builds that are known to fit.
+const patience = 8
+
 fn rematch(edit rng: Rng, stairs: Stairs, earlier: [Race]) -> Race {
   field = Field(stairs.walls)
   used = earlier.flat_map(race => race.looks())
+  var searches = 0
   loop {
-    for winner in find_winners(edit rng, stairs, field, used) {
-      losers = find_losers(edit rng, stairs, field, used, winner.wardrobe) else continue
+    is_patient = searches < patience
+    searches += 1
+    models = if is_patient { [] } else { earlier.map(race => race.winner.wardrobe.style) }
+    for winner in find_winners(edit rng, stairs, field, used, models) {
+      losers =
+        find_losers(edit rng, stairs, field, used, runts_of(earlier), winner.wardrobe) else continue
       race = Race { stairs, winner, losers }
       if race.is_fair() { return race }
     }
   }
 }
 
+fn runts_of(races: [Race]) -> List<Style> {
+  losers = races.flat_map(race => race.losers.map(loser => loser.wardrobe))
+  losers.filter(loser => loser.height <= tallest_runt).map(runt => runt.style)
+}
+
 // How many wardrobes are looked for side by side. The races depend on it, so it mustn't follow the
 // number of cores.
 const searches_at_once = 4
 
-fn find_winners(edit rng: Rng, stairs: Stairs, field: Field, used: List<Look>) -> List<Attempt> {
+fn find_winners(
+  edit rng: Rng,
+  stairs: Stairs,
+  field: Field,
+  used: List<Look>,
+  models: List<Style>,
+) -> List<Attempt> {
   cornices = rng.sample(Cornice.all, searches_at_once)
   searches_seed = rng.next()
   found = parallel.filled_by(cornices.size, i => {
     var own_rng = random.stream(searches_seed, i)
-    find_winner(edit own_rng, stairs, field, Brief { cornice: cornices[i], unlike: used })
+    find_winner(edit own_rng, stairs, field, Brief { cornice: cornices[i], unlike: used, models })
   })
 
   found.filter_map(winner => winner)
@@ -55,10 +75,11 @@ fn find_losers(
   stairs: Stairs,
   field: Field,
   used: List<Look>,
+  runts: List<Style>,
   winner: Wardrobe,
 ) -> List<Attempt>? {
   var unfilled = cast(edit rng), losers = List<Attempt>()
-  for _ in 0..most_passes {
+  for pass in 0..most_passes {
     spare = Cornice.all.filter(cornice => {
       cornice != winner.style.cornice
         and losers.all(loser => loser.wardrobe.style.cornice != cornice)
@@ -69,7 +90,10 @@ fn find_losers(
     searches_seed = rng.next()
     found = parallel.filled_by(cornices.size, i => {
       var own_rng = random.stream(searches_seed, i)
-      brief = Brief { cornice: cornices[i], unlike: used }
+
+      // On some stairs few runts wedge, so one that's missing is modeled on those that have.
+      models = if pass > 0 and roles[i] == :runt { runts } else { [] }
+      brief = Brief { cornice: cornices[i], unlike: used, models }
       find_loser(edit own_rng, stairs, field, brief, roles[i], winner)
     })
 

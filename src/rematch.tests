@@ -23,3 +23,31 @@ test "a look that has been used is never sketched again" (seed: u32, cornice: Co
   expect Set.of(used).size == 20 and used.all(look => look.cornice == cornice)
   expect sketch(edit rng, Brief { cornice, unlike: used }, 80, 90, _ => true) is none
 }
+
+// These were the worst of 300 staircases. 80 searches from scratch found no winner on them.
+test "awkward stairs that have passed one wardrobe give more winners, with other looks" {
+  set_time_limit(300s)
+  var rng = random.stream(144, 77)
+  stairs = Stairs.random(edit rng)
+  model = Style {
+    cornice: :swan_neck,
+    front: :serpentine,
+    feet: :peg,
+    doors: :diamond,
+    width: 24.4,
+    overhang: 6.44,
+    bulge: 3.84,
+    drawer_level: 1.0,
+    pull: 7.07,
+  }
+
+  var used: List<Look> = [model.look()]
+  for _ in 0..6 {
+    for winner in find_winners(edit rng, stairs, Field(stairs.walls), used, [model]) {
+      expect not used.has(winner.wardrobe.style.look())
+      used.push(winner.wardrobe.style.look())
+    }
+  }
+
+  expect used.size >= most_rounds
+}

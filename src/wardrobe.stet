@@ -46,6 +46,32 @@ pub fn Style.random(edit rng: Rng, cornice: Cornice) -> Style {
   }
 }
 
+// Another style with much the same build. It's usually close, but can be any that `random` draws.
+pub fn Style.variation(self, edit rng: Rng, cornice: Cornice) -> Style {
+  fresh = Style.random(edit rng, cornice)
+  drift = rng.float().powi(2)
+  front = dice.one_of(edit rng, [@front, fresh.front])
+  Style {
+    ..fresh,
+    front,
+    feet: dice.one_of(edit rng, [@feet, fresh.feet]),
+    width: toward(@width, fresh.width, drift),
+    overhang: toward(@overhang, fresh.overhang, drift),
+    bulge: toward(@bulge, fresh.bulge, drift),
+    drawer_level: if rng.chance(drift) { fresh.drawer_level } else { @drawer_level },
+    pull: match (@pull, fresh.pull) {
+      (some(own), some(other)) => toward(own, other, drift)
+      else => if front == :flat {
+        @pull else fresh.pull
+      } else {
+        dice.one_of(edit rng, [@pull, fresh.pull])
+      }
+    },
+  }
+}
+
+fn toward(from: F64, to: F64, share: F64) -> F64 { from + (to - from) * share }
+
 // A shorter wardrobe has no room for its doors, and two rows of taller ones don't fit on a page.
 pub const least_height = 64
 pub const most_height = 116

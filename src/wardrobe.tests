@@ -62,3 +62,16 @@ test "each cornice has its own outline" {
   outlines = Cornice.all.map(cornice => seeded(1, cornice, 90).outline())
   for i, outline in outlines { expect not outlines[..i].has(outline) }
 }
+
+// So whatever is tested of random styles goes for their variations too.
+test "a variation is a style that could have been drawn at random" (seed: u32, cornice: Cornice) {
+  var rng = random.new(seed), style = Style.random(edit rng, :crown)
+  for _ in 0..6 {
+    style = style.variation(edit rng, cornice)
+    expect style.cornice == cornice and [0.0, 1.0].has(style.drawer_level)
+    expect 24.0 <= style.width <= 37.0
+      and 2.0 <= style.overhang <= 7.0
+      and 3.5 <= style.bulge <= 9.0
+    expect if style.pull is some(pull) { 5.0 <= pull <= 20.0 } else { style.front != :flat }
+  }
+}
