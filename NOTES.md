@@ -28,8 +28,10 @@ None.
 - A match has 1 to 6 rounds, and every seed gives all six. Its stairs and walls are the seed's usual sheets, byte for byte.
 - Round 1 is the seed's usual race, with the same cutting lines, letters, firms and winner.
 - Letters and firms are dealt afresh each round, without regard to the last. So a firm may come back, and the same letter wins two rounds running about one time in five.
+- Once one winner in a match hasn't reversed, the later ones do, unless such winners are hard to find on those stairs.
+- On awkward stairs, a later round's winner or small loser may have much the same build as an earlier one, though never the same cornice, front and feet.
 - The headings and titles of a round's two sheets name the round, and not how many there are.
-- Each cut-out in a match shows its round, as R1 to R6, even if there's only one. The mark is at least 2.5 mm tall, no other stroke crosses it, and it hides neither the letter nor the firm. Winners and losers are marked alike.
+- Each cut-out in a match shows its round, as R1 to R6, even if there's only one. It's on the lower drawer, in place of the knobs, and in the answer's drawings too. The mark is at least 2.5 mm tall, no other stroke crosses it, and it hides neither the letter nor the firm. Winners and losers are marked alike.
 - The score sheet has five rows, with a column for a name, one for each round and one for the total. No box is under 15 mm either way. It gives away nothing about the wardrobes.
 - Sheets that are already in the folder under the same names are replaced. Other files are left alone, even the later rounds of a longer match.
 - It exits with 2 for a bad command line, and with 1 if it can't save a sheet. Then it lists none, though the earlier sheets stay saved.

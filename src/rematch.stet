@@ -19,19 +19,23 @@ fn Race.looks(self) -> List<Look> {
   ([@winner] + @losers).map(attempt => attempt.wardrobe.style.look())
 }
 
-// How many searches for winners start from scratch. Stairs that outlast them pass so few wardrobes
-// that the search turns to the builds that are known to fit.
+// How many searches for winners can be choosy. Stairs that outlast them pass so few wardrobes that
+// the search turns to the builds that are known to fit, and takes any way up.
 const patience = 8
 
 fn rematch(edit rng: Rng, stairs: Stairs, earlier: [Race]) -> Race {
   field = Field(stairs.walls)
   used = earlier.flat_map(race => race.looks())
+
+  // Some stairs let about half of their winners keep going, and one of those is enough for a match.
+  wants_reverse = earlier.any(race => not race.winner.reverses(stairs))
   var searches = 0
   loop {
     is_patient = searches < patience
     searches += 1
     models = if is_patient { [] } else { earlier.map(race => race.winner.wardrobe.style) }
     for winner in find_winners(edit rng, stairs, field, used, models) {
+      if wants_reverse and is_patient and not winner.reverses(stairs) { continue }
       losers =
         find_losers(edit rng, stairs, field, used, runts_of(earlier), winner.wardrobe) else continue
       race = Race { stairs, winner, losers }

@@ -47,5 +47,7 @@ def check_match(seed, rounds):
 
 
 if __name__ == "__main__":
+    # About half of the winners on these stairs would keep going, as the first does.
     save_match("9", 6)
-    check_match("9", 6)
+    _, reverses = check_match("9", 6)
+    assert reverses == (False, True, True, True, True, True), reverses
