@@ -98,13 +98,14 @@ pub fn Race.for_seed(seed: Int) -> Race {
   claim result.winner_goes_up()
   claim result.four_others_stick()
   claim result.winner_is_not_smallest()
+  claim result.has_no_twins()
   claim if result.winner.route.swaps_ends(result.stairs) {
     result.winner.route.reverses(result.stairs, result.winner.wardrobe.outline())
   }
 
   var rng = random.new(seed)
   loop {
-    if propose(edit rng) is some(race) and race.is_fair() { return race }
+    if propose(edit rng) is some(race) and race.is_fair() and race.is_new([]) { return race }
   }
 }
 

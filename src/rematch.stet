@@ -5,8 +5,53 @@ part of race
 pub const most_rounds = 6
 pub type Round = Int where 1 <= it <= most_rounds
 
+// The winner is number 0, and the losers follow.
+spec fn Race.style(self, number: Int) -> Style {
+  if 1 <= number <= @losers.size {
+    @losers[number - 1].wardrobe.style
+  } else {
+    @winner.wardrobe.style
+  }
+}
+
+// The next three are rule 9 of NOTES.md. They don't use Look, so that weakening it breaks a proof.
+spec fn differ(one: Style, other: Style) -> Bool {
+  one.cornice != other.cornice or one.front != other.front or one.feet != other.feet
+}
+
+pub spec fn Race.has_no_twins(self) -> Bool {
+  every i in 0..=@losers.size {
+    every j in 0..i { differ(@style(i), @style(j)) }
+  }
+}
+
+pub spec fn Race.repeats_nothing_of(self, other: Race) -> Bool {
+  every i in 0..=@losers.size {
+    every j in 0..=other.losers.size { differ(@style(i), other.style(j)) }
+  }
+}
+
 // A seed's first rounds, in order.
 pub fn rounds(seed: Int, count: Round) -> List<Race> {
+  claim result.size == count and identical(result[0], Race.for_seed(seed))
+  claim every race in result { identical(race.stairs, Race.for_seed(seed).stairs) }
+  claim every race in result {
+    race.is_fair()
+      and race.winner_goes_up()
+      and race.four_others_stick()
+      and race.winner_is_not_smallest()
+  }
+
+  claim every i, race in result {
+    race.has_no_twins() and every j in 0..i { race.repeats_nothing_of(result[j]) }
+  }
+
+  // Asking for one more round changes none of the others.
+  claim if count > 1 {
+    shorter = rounds(seed, count - 1)
+    every i, race in shorter { identical(result[i], race) }
+  }
+
   if count == 1 { return [Race.for_seed(seed)] }
   earlier = rounds(seed, count - 1)
 
@@ -15,7 +60,21 @@ pub fn rounds(seed: Int, count: Round) -> List<Race> {
   earlier + [rematch(edit rng, earlier[0].stairs, earlier)]
 }
 
+fn Race.is_new(self, earlier: [Race]) -> Bool {
+  claim if result {
+    @has_no_twins() and every race in earlier { @repeats_nothing_of(race) }
+  }
+
+  looks = @looks()
+  every i, look in looks {
+    not looks[..i].has(look) and earlier.all(race => not race.looks().has(look))
+  }
+}
+
 fn Race.looks(self) -> List<Look> {
+  claim result.size == @losers.size + 1
+  claim every i, look in result { look == @style(i).look() }
+
   ([@winner] + @losers).map(attempt => attempt.wardrobe.style.look())
 }
 
@@ -24,6 +83,8 @@ fn Race.looks(self) -> List<Look> {
 const patience = 8
 
 fn rematch(edit rng: Rng, stairs: Stairs, earlier: [Race]) -> Race {
+  claim identical(result.stairs, stairs) and result.is_fair() and result.is_new(earlier)
+
   field = Field(stairs.walls)
   used = earlier.flat_map(race => race.looks())
 
@@ -39,7 +100,7 @@ fn rematch(edit rng: Rng, stairs: Stairs, earlier: [Race]) -> Race {
       losers =
         find_losers(edit rng, stairs, field, used, runts_of(earlier), winner.wardrobe) else continue
       race = Race { stairs, winner, losers }
-      if race.is_fair() { return race }
+      if race.is_fair() and race.is_new(earlier) { return race }
     }
   }
 }

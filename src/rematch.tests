@@ -10,6 +10,14 @@ test "a match goes on from the seed's usual race, on its stairs, with new wardro
   }
 
   expect Set.of(races.flat_map(race => race.looks())).size == 15
+
+  // Another size doesn't make an old wardrobe new, and nor does losing where it once won.
+  var third = copy races[2]
+  expect third.is_new(races[..2])
+  third.losers[3].wardrobe.style = Style { ..races[0].winner.wardrobe.style, width: 37.0 }
+  expect not third.is_new(races[..2])
+  third.losers[3].wardrobe.style = third.winner.wardrobe.style
+  expect not third.is_new([])
 }
 
 test "a look that has been used is never sketched again" (seed: u32, cornice: Cornice) {
