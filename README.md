@@ -18,12 +18,31 @@ Shout go, grab a wardrobe, and slide it flat up your own stairs: in at the start
 
 Plot at 100%, and not "fit to page". Everything is a pen stroke, including the lettering. Each pen has its own Inkscape layer: 1 to 3 are black, blue and orange decoration, and 4 has the red cutting lines, which decoration stays 1 mm away from.
 
+## A match
+To glue once and play all evening, ask for 1 to 6 rounds on the same stairs.
+
+    tmp/went-up 7 --rounds 6 --out sheets
+
+Six rounds usually take about 11 seconds, and the worst of seeds 0 to 29 took 27, on four cores. It saves and lists these:
+
+| Sheet | Plot | Then |
+|-|-|-|
+| `7-stairs.svg`, `7-walls.svg` | as above | they're seed 7's usual ones, so walls that you've already glued still serve |
+| `7-round-1-wardrobes.svg`, and one for each later round | one for the table, on thick card | cut out all five, which are marked `R1` to `R6` by their round |
+| `7-round-1-answer.svg`, and one for each later round | one | keep it face down until that round is won |
+| `7-scores.svg` | one | write in the players' names |
+
+For each round, put out just the five wardrobes with its mark, and race as above. Whoever gets a wardrobe all the way out scores 1 point, and counts to three before grabbing in the next round. Most points wins, and a tie goes to whichever of the tied players scored last.
+
+Round 1 is the seed's usual race. No wardrobe comes back, and the letters and firms are dealt afresh each round. A round's sheets are the same however many you ask for, so you can plot two today and the rest next week. Only the score sheet changes, since it has a column for each round.
+
 ## How sure it is
-**Checked on every run,** before any sheet is saved. A race that fails is thrown away.
+**Checked on every run,** before any sheet is saved. A race that fails is thrown away, and each round of a match is a race.
 - The winner has a route around the turn that stays 1.5 mm from the walls at every moment. If it swaps ends, the end that led goes over 20 mm into the doorway.
 - Each loser jams even with 1.5 mm trimmed off all round, whichever end goes first and whichever face is up.
 - One and the same loser is at least 6 mm shorter than the winner, and has at least 5% less paper, 3% less height times width and 3% less area inside a rubber band.
 - Each loser's attempt passes through no wall, and ends past the post, within 2 mm of both walls. Face up and cut on its line, the loser can't get 15 mm farther.
+- No two wardrobes in a match have the same cornice, front and feet.
 
 **Proved.** The search only returns a race that has passed those checks. What passing means is claimed apart from the code that checks it, but the proofs stop at the geometry.
 
@@ -36,6 +55,9 @@ Plot at 100%, and not "fit to page". Everything is a pen stroke, including the l
 | One and the same loser is 6 mm shorter than the winner, and has 5% less paper, 3% less height times width and 3% less inside a rubber band. Each area has 5 square mm to spare. | Measuring an area, finding the bounds and the band, that an outline has its stated height, and that the spare covers the sheet's rounding. |
 | A winner that swaps ends has passed the doorway check. | Telling which end leads, and the doorway check itself. |
 | The five lettered wardrobes are the race's five, each with its own letter and firm. Just the race's winner is marked as the winner. | Drawing and lettering them. |
+| A match has as many races as you asked for. The first is the seed's usual one, and all are on its stairs and have passed the checks. Asking for one more changes none of the others. | That each is drawn on its own round's sheets, and that those and the stairs' come out the same, byte for byte. |
+| Any two wardrobes in a match are of a different kind in cornice, front or feet. | That their cutting lines show it. |
+| Winners and losers are all given the same round to show. | Drawing the mark, and keeping it clear of the cut and of other strokes. |
 | A wardrobe whose drawers are shut isn't said to be caught by one. | Finding where it touches, and naming the other parts. |
 
 The compiler also keeps the clock, files and fresh randomness away from the code that turns a seed into sheets.
@@ -50,9 +72,15 @@ The compiler also keeps the clock, files and fresh randomness away from the code
   - The printed rules ask for all the way out, and the printed directions are what the winner's drawing does.
 - test/push_the_losers.py pushes the saved losers of three seeds on the same grid, and none gets 15 mm past its starbursts. slow/more_seeds.sh runs that too.
 - Most answers reverse in the doorway, and some don't. Nothing checks that the winner has no other way. The tests ask for 16 to 19 of 20 seeds. slow/many_answers.py asks for 170 to 190 of 200, and makes all the checks above on those, except the ones on the grid.
-- The search for a race ends, and two runs of one seed save the same files.
+- test/play_a_match.py reads every sheet of a six-round match, and makes the checks above on each round, except the ones on the grid. test/race_a_late_round.py makes those too, on one round of another.
+  - No two cutting lines have the same cornice, front and feet.
+  - Each mark names its round, is at least 2.5 mm tall and over 1 mm inside the cut, and touches no other stroke.
+  - The score sheet has its columns, five blank rows, no box under 15 mm, and the rules.
+- test/plot_more_later.py compares a seed's single race with its matches of two and three rounds.
+- slow/many_matches.py times and checks six rounds of 31 seeds, and races a later round of 11. Of those 186 winners, 175 reverse. The same letter wins two rounds running 25 times in 155.
+- The search for a race or a round ends, and two runs of one seed save the same files.
 
 Nobody has tried it with real card and scissors yet.
 
 ## The code
-In src/, `stairs` and `wardrobe` make the shapes. `route` finds ways through and `jam` rules them out, both by searching a `maze`, and `race` puts those together. `route_rules` says what the claims about routes mean. `pages` and `answer` lay out the sheets.
+In src/, `stairs` and `wardrobe` make the shapes. `route` finds ways through and `jam` rules them out, both by searching a `maze`, and `race` puts those together. `rematch` finds a match's later rounds. `route_rules` says what the claims about routes mean. `pages`, `answer` and `scores` lay out the sheets.
