@@ -11,7 +11,7 @@ import ./sheet { Sheet }
 // Saves plotter sheets for a race to slide paper wardrobes around a stair turn.
 data Options {
   seed: Seed?,     // a whole number that picks the race (default: a random one)
-  rounds: Round?,  // save a match of 1 to 6 races on the same stairs
+  rounds: Round?,  // save a match of N races on the same stairs
   out: cli.File,   // the folder to save the sheets in
 }
 
