@@ -71,7 +71,7 @@ fn draw_winner(edit page: Sheet, stairs: Stairs, entrant: Entrant) {
   panel.draw(edit page, :black, portrait(entrant, poses[turn]))
 
   page.draw(:black, lettering.text("{entrant.letter} went up!", point(169.0, 208.0), 6.0))
-  page.draw(:black, lettering.text(entrant.firm, point(169.0, 218.0), 3.6))
+  page.draw(:black, pages.caption(entrant.firm, point(169.0, 218.0), 3.6))
   for i, (pen, line) in directions(stairs, way) {
     page.draw(pen, lettering.text(line, point(142.0, 232.0 + F64(i) * 7.0), 2.8, :left))
   }
@@ -135,7 +135,7 @@ fn draw_loser(edit page: Sheet, stairs: Stairs, entrant: Entrant, place: Int) {
   panel.draw(edit page, :orange, flashes)
   page.draw(
     :black,
-    lettering.text("{entrant.letter}: {entrant.firm}", point(left + 30.0, top + 72.0), 3.0),
+    pages.caption("{entrant.letter}: {entrant.firm}", point(left + 30.0, top + 72.0), 3.0),
   )
   caught =
     contacts.map(at => part_at(wardrobe, (at - way.end().at).rotate(direction(-way.end().angle))))

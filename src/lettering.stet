@@ -67,6 +67,15 @@ pub fn height_to_fit(words: Str, width: F64, tallest: F64) -> F64 {
   min(tallest, width / text_width(words, 1.0))
 }
 
+// Pens blot on writing that's under 2 mm tall. The rest is for the sheet's rounding.
+const least_height = 2.01
+
+// Writes one line that shrinks to fit `width`, but runs over that rather than get small enough to
+// blot.
+pub fn caption(words: Str, at: Point, width: F64, tallest: F64) -> Art {
+  text(words, at, max(least_height, height_to_fit(words, width, tallest)))
+}
+
 // Writes one line in capitals, whose middle is level with `at`.
 pub fn text(words: Str, at: Point, height: F64, align: Align = :center) -> Art {
   indent = match align {

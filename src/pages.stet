@@ -23,6 +23,11 @@ pub fn in_round(name: Str, round: Round?) -> Text {
   if round is some(number) { "round {number} - {name}" } else { name }
 }
 
+// Captions stand in columns that are 64 mm apart. The longest names spread to 61.4 mm.
+pub fn caption(words: Str, at: Point, tallest: F64) -> Art {
+  lettering.caption(words, at, 56.0, tallest)
+}
+
 pub fn floor(seed: Int, stairs: Stairs) -> Sheet {
   var sheet = Sheet("It Went Up Somehow, no. {seed}: the stairs")
   sheet.draw(:black, stairs_art.wall_outlines(stairs))
@@ -67,7 +72,7 @@ pub fn wardrobes(seed: Int, entrants: [Entrant], round: Round? = none) -> Sheet 
     sheet.draw(if i % 2 == 0 { :orange } else { :blue }, decoration.color.placed(poses[i]))
     sheet.draw(
       :black,
-      lettering.text("{entrant.letter}: {entrant.firm}", standing_place(i) + point(0.0, 4.0), 2.8),
+      caption("{entrant.letter}: {entrant.firm}", standing_place(i) + point(0.0, 4.0), 2.8),
     )
   }
 

@@ -49,3 +49,18 @@ test "the largest wardrobes that a race can have stay on the page, and apart" {
     expect cuts[..i].all(other => cut.low.x > other.high.x + 2.0 or cut.low.y > other.high.y + 2.0)
   }
 }
+
+test "a caption of any length is tall enough to plot, and keeps to its column" {
+  words = "E: " + "H".repeat(each(1..=30))
+  tallest = each(2.8, 3.0, 3.6)
+  strokes = caption(words, point(0.0, 0.0), tallest).strokes
+  size = geometry.Bounds.of(strokes.flat_map(stroke => stroke)).extent()
+  expect strokes.size == 4 + 3 * (words.size - 3)
+  expect 2.0 < size.y < tallest + 1e-9 and size.x < 61.5
+}
+
+test "a built-in firm's captions never shrink" {
+  (firm, at) = (each(lineup.firms), point(0.0, 0.0))
+  (words, tallest) = each(("A: {firm}", 2.8), ("A: {firm}", 3.0), (firm, 3.6))
+  expect caption(words, at, tallest) == lettering.text(words, at, tallest)
+}
