@@ -76,6 +76,36 @@ pub fn caption(words: Str, at: Point, width: F64, tallest: F64) -> Art {
   text(words, at, max(least_height, height_to_fit(words, width, tallest)))
 }
 
+// Writes a line that fits `width`, or two small ones if it would have to shrink enough to blot.
+// Those take up under 6 mm together.
+pub fn label(words: Str, at: Point, width: F64, tallest: F64) -> Art {
+  height = height_to_fit(words, width, tallest)
+  if height >= least_height { return text(words, at, height) }
+
+  columns = ((width * 6.0 / least_height - 4.0) / advance + 1.0).floor().to_int()
+    else panic("a width isn't finite")
+  (first, second) = two_lines(words, columns)
+  var art = text(first, at - point(0.0, 1.45), least_height)
+  art.add(text(second, at + point(0.0, 1.45), least_height))
+  art
+}
+
+// Breaks at a space if it can. Otherwise the lines are staggered, so that they read as running on.
+fn two_lines(words: Str, columns: Int) -> (Text, Text) {
+  require words.size <= 2 * columns
+
+  places = List.filled_by(words.size, i => i).sorted_by(i => (2 * i + 1 - words.size).abs())
+  if places.first_where(i => words[i] == ' ' and i <= columns and words.size - i - 1 <= columns)
+      is some(space) {
+    return (words[..space], words[space + 1..])
+  }
+
+  hyphen =
+    places.first_where(i => words[i] == '-' and i < columns and words.size - i - 1 <= columns)
+  at = if hyphen is some(i) { i + 1 } else { words.size / 2 }
+  (words[..at].pad_end(columns), words[at..].pad_start(columns))
+}
+
 // Writes one line in capitals, whose middle is level with `at`.
 pub fn text(words: Str, at: Point, height: F64, align: Align = :center) -> Art {
   indent = match align {

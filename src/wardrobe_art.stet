@@ -84,8 +84,7 @@ fn body(wardrobe: Wardrobe, firm: Str, round: Round?) -> Decoration {
 
   if round is some(number) { whole.lines.add(round_mark(wardrobe, number)) }
 
-  name =
-    lettering.text(firm, point(0.0, 0.0), lettering.height_to_fit(firm, bottom - top - 5.0, 3.6))
+  name = lettering.label(firm, point(0.0, 0.0), bottom - top - 5.0, 3.6)
   side = point(-half + (border + side_width) / 2.0, (top + bottom) / 2.0)
   whole.lines.add(name.placed(Pose { at: side, angle: -pi / 2.0 }))
   whole

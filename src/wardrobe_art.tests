@@ -64,3 +64,40 @@ test "so do the narrowest ones, however steeply their fronts bow" {
 
   expect_clear_mark(Wardrobe { style, height: each(64, 80, 116) }, 6)
 }
+
+// The name's strokes are all there and over 2 mm tall, and no letter touches another or any other
+// stroke. The name has to be made of Qs, whose tails hang below the line.
+fn expect_clear_name(wardrobe: Wardrobe, name: Str) {
+  (named, blank) = (decorate(wardrobe, "A", name, 6), decorate(wardrobe, "A", " ", 6))
+  strokes = named.lines.strokes.filter(stroke => not blank.lines.strokes.has(stroke))
+  expect strokes.size == 2 * name.count("Q") and named.color == blank.color
+
+  letters = strokes.chunks(2).map(pair => {
+    expect pair[0].size == 9 and Bounds.of(pair[0]).extent().x > 2.0
+    Bounds { low, high } = Bounds.of(pair[0] + pair[1])
+    rectangle(low.x, low.y, high.x, high.y)
+  })
+
+  pen = 0.35
+  for i, letter in letters { expect letters[..i].all(other => letter.gap_to(other) > pen) }
+
+  Bounds { low, high } = Bounds.of(strokes.flat_map(stroke => stroke))
+  plate = rectangle(low.x, low.y, high.x, high.y)
+  expect (blank.lines.strokes + blank.color.strokes).all(stroke => {
+    subdivided(stroke, 0.2).all(p => plate.depth(p) < -pen)
+  })
+}
+
+test "any wardrobe has room for the longest name" (seed: u32, cornice: Cornice, height: Height) {
+  var rng = random.new(seed)
+  expect_clear_name(Wardrobe { style: Style.random(edit rng, cornice), height }, "Q".repeat(30))
+}
+
+test "the shortest has room for a name that only just fits, or has to break" {
+  var rng = random.new(1)
+  style = Style { ..Style.random(edit rng, :crown), front: :flat, width: 24.0, pull: 5.0 }
+  lengths = List.filled_by(16, i => "Q".repeat(15 + i))
+  spaced = [1, 9, 10, 19, 20].map(n => "Q".repeat(n) + " " + "Q".repeat(29 - n))
+  name = each(lengths + spaced)
+  expect_clear_name(Wardrobe { style, height: 64 }, name)
+}
