@@ -1,5 +1,6 @@
 // The wardrobes as the players meet them: shuffled, lettered and hired out to rival firms.
 import random
+import ./own_firms { OwnFirms }
 import ./race { Attempt, Race, Round }
 
 pub data Entrant {
@@ -67,4 +68,28 @@ pub fn for_race(seed: Int, race: Race, round: Round? = none) -> List<Entrant> {
     attempt = if is_winner { race.winner } else { race.losers[order[i]] }
     Entrant { letter: letters[i], firm: hired[i], attempt, is_winner, round }
   })
+}
+
+// Gives the first wardrobes the player's own firms. It comes after the deal, so it can't disturb
+// it.
+pub fn renamed(usual: [Entrant], own: OwnFirms) -> List<Entrant> {
+  var entrants = List<Entrant>()
+  for i, entrant in usual {
+    firm = if i < own.names.size {
+      own.names[i]
+    } else if is_hired(entrant.firm, entrants) {
+      firms.first_where(spare => not is_hired(spare, usual) and not is_hired(spare, entrants))
+        else panic("two lineups can't use up the built-in firms")
+    } else {
+      entrant.firm
+    }
+
+    entrants.push(Entrant { ..entrant, firm })
+  }
+
+  entrants
+}
+
+fn is_hired(firm: Str, entrants: [Entrant]) -> Bool {
+  entrants.any(entrant => entrant.firm.upper_ascii() == firm.upper_ascii())
 }

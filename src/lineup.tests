@@ -1,5 +1,6 @@
 import ./lettering
 import ./geometry { point }
+import ./own_firms
 import ./route { Route }
 import ./stairs { Stairs }
 import ./wardrobe { Height, Style, Wardrobe }
@@ -59,4 +60,43 @@ test "a winner's letter and firm are no clue to the next round's" {
 
   // Chance alone gives 100 and 36.
   expect 70 < same_letter < 130 and 18 < same_firm < 54
+}
+
+fn firms_of(seed: Int, names: [Text]) -> List<Text> {
+  renamed(for_race(seed, mock_race()), own_firms.read(names)).map(entrant => entrant.firm)
+}
+
+test "the first letters get the player's names, and the rest keep their firms" {
+  expect firms_of(11, ["Ada & Co.", "  Bob's   Vans "])
+    == ["ADA & CO.", "BOB'S VANS"] + firms_of(11, [])[2..]
+}
+
+test "a built-in firm gives way to a name that reads the same" {
+  expect firms_of(5, [])
+    == ["Scuff & Scarper", "Van Winkle", "Shove & Hope", "Mind The Paint", "Left A Bit Ltd"]
+  expect firms_of(5, ["van winkle"])
+    == ["VAN WINKLE", "Heave & Ho", "Shove & Hope", "Mind The Paint", "Left A Bit Ltd"]
+
+  // Its stand-in can't be one of the player's names either.
+  expect firms_of(5, ["left a bit ltd", "heave & ho", "mind the paint"])[3..]
+    == ["Lugg & Sons", "Pivot Bros."]
+}
+
+test "even if every name is a built-in one, all five differ and nothing else changes" (
+  seed: u32,
+  round: Round,
+) {
+  var rng = random.new(seed)
+  names = rng.sample(firms, each(0..=5))
+  usual = for_race(seed, mock_race(), round)
+  entrants = renamed(usual, own_firms.read(names))
+  expect Set.of(entrants.map(entrant => entrant.firm.upper_ascii())).size == 5
+  for i, entrant in entrants {
+    expect Entrant { ..entrant, firm: usual[i].firm } == usual[i]
+    if i < names.size {
+      expect entrant.firm == names[i].upper_ascii()
+    } else {
+      expect firms.has(entrant.firm) and (entrant.firm == usual[i].firm) != names.has(usual[i].firm)
+    }
+  }
 }
