@@ -1,8 +1,9 @@
-// went-up [SEED] [--rounds N] [--out FOLDER]
+// went-up [SEED] [--rounds N] [--firm NAME]... [--out FOLDER]
 import cli
 import io
 import ./answer
 import ./lineup
+import ./own_firms { OwnFirms }
 import ./pages
 import ./race { Race, Round }
 import ./scores
@@ -10,19 +11,20 @@ import ./sheet { Sheet }
 
 // Saves plotter sheets for a race to slide paper wardrobes around a stair turn.
 data Options {
-  seed: Seed?,     // a whole number that picks the race (default: a random one)
-  rounds: Round?,  // save a match of N races on the same stairs
-  out: cli.File,   // the folder to save the sheets in
+  seed: Seed?,               // a whole number that picks the race (default: a random one)
+  rounds: Round?,            // save a match of N races on the same stairs
+  firms: List<cli.AnyText>,  // name the firm of wardrobe A, then B, and so on to E
+  out: cli.File,             // the folder to save the sheets in
 }
 
 Options is cli.Cli {
-  seed as "SEED", rounds as "--rounds N", out as "-o --out FOLDER"
+  seed as "SEED", rounds as "--rounds N", firms as "--firm NAME", out as "-o --out FOLDER"
 }
 
 type Seed = Int where it >= 0
 
 // It can't reach a clock, a file or fresh randomness, so a seed always gives the same sheets.
-fn sheets_for(seed: Seed, rounds: Round?) -> List<(Text, Sheet)> uses nothing {
+fn sheets_for(seed: Seed, rounds: Round?, own: OwnFirms) -> List<(Text, Sheet)> uses nothing {
   races = race.rounds(seed, rounds else 1)
   stairs = races[0].stairs
   var sheets: List<(Text, Sheet)> = [
@@ -30,14 +32,17 @@ fn sheets_for(seed: Seed, rounds: Round?) -> List<(Text, Sheet)> uses nothing {
     ("walls", pages.walls(seed, stairs)),
   ]
 
-  count = rounds else return sheets + race_sheets(seed, races[0], none)
-  for round in 1..=count { sheets.append(race_sheets(seed, races[round - 1], round)) }
+  count = rounds else return sheets + race_sheets(seed, races[0], none, own)
+  for round in 1..=count {
+    sheets.append(race_sheets(seed, races[round - 1], round, own))
+  }
+
   sheets.push(("scores", scores.sheet(seed, count)))
   sheets
 }
 
-fn race_sheets(seed: Seed, race: Race, round: Round?) -> List<(Text, Sheet)> {
-  entrants = lineup.for_race(seed, race, round)
+fn race_sheets(seed: Seed, race: Race, round: Round?, own: OwnFirms) -> List<(Text, Sheet)> {
+  entrants = lineup.renamed(lineup.for_race(seed, race, round), own)
   prefix = if round is some(number) { "round-{number}-" } else { "" }
   [
     ("{prefix}wardrobes", pages.wardrobes(seed, entrants, round)),
@@ -46,10 +51,10 @@ fn race_sheets(seed: Seed, race: Race, round: Round?) -> List<(Text, Sheet)> {
 }
 
 // Returns the files' names.
-fn save_sheets(seed: Seed, rounds: Round?, folder: Path) -> List<Text> {
+fn save_sheets(seed: Seed, rounds: Round?, own: OwnFirms, folder: Path) -> List<Text> {
   io.make_folders(folder)
   var file_names = List<Text>()
-  for (name, sheet) in sheets_for(seed, rounds) {
+  for (name, sheet) in sheets_for(seed, rounds, own) {
     file_name = "{seed}-{name}.svg"
     io.save("{folder}/{file_name}", sheet.svg())
     file_names.push(file_name)
@@ -63,8 +68,12 @@ fn main() -> u8 {
   claim before Console.print(_) { save_sheets returned _ }
 
   options = cli.read<Options>("went-up") catch e { return cli.report(e) }
+  own = own_firms.read(options.firms.map(firm => firm.text())) catch e {
+    return cli.report(cli.invalid("went-up", e.message))
+  }
+
   seed = options.seed else Random.below(1_000_000)
-  saved = save_sheets(seed, options.rounds, options.out.path()) catch e {
+  saved = save_sheets(seed, options.rounds, own, options.out.path()) catch e {
     return io.report(1, "went-up: {e}")
   }
 

@@ -66,3 +66,28 @@ test "any number of rounds but 1 to 6 is refused, and nothing is saved" with sce
     expect read_file("match/5-stairs.svg") is none
   })
 }
+
+test "named firms are saved in the same files" with scenarios {
+  set_time_limit(300s)
+  with_tool(() => {
+    expect run_command(`11 --firm "Ada & Co." --firm "  Bob's   Vans " --out party`)
+      == CommandResult { stdout: "11-stairs.svg\n11-walls.svg\n11-wardrobes.svg\n11-answer.svg\n" }
+  })
+}
+
+test "a bad name, a sixth or a repeat is refused, and nothing is saved" with scenarios {
+  with_tool(() => {
+    firms = each(
+      "--firm One --firm Two --firm Three --firm Four --firm Five --firm Six",
+      "--firm 'Ada  Ltd' --firm 'ADA LTD '",
+      "--firm 'Café Movers'",
+      "--firm 'The Very Best Movers In Town Co'",
+      "--firm ''",
+      "--firm --",
+      "--firm",
+    )
+    outcome = run_command("5 --out party {firms}")
+    expect outcome.exit_code == 2 and outcome.stdout == "" and outcome.stderr.contains("--firm")
+    expect read_file("party/5-stairs.svg") is none
+  })
+}
