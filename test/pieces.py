@@ -2,7 +2,7 @@
 import math
 from collections import namedtuple
 
-from reading import GLYPHS, read_line, starts_with
+from reading import GLYPHS, read_label, read_line, starts_with
 from shapes import along, area, corners, depth, gap, height, middle, rubber_band, segments, width, within
 
 CORNICE, FEET = 14, 7  # Their heights in mm.
@@ -20,7 +20,7 @@ def body_of(piece):
 def read_piece(cut, black):
     """Checks that the letter and the firm on a piece are the ones in its caption, which is cut away."""
     low, high = corners(cut)
-    letter, firm = read_line(black, complex(middle(cut).real, high.imag + 4), 31 + 2.5j).split(": ")
+    letter, firm = read_line(black, complex(middle(cut).real, high.imag + 4), 31 + 2.5j).split(": ", 1)
 
     # Every cornice is symmetrical, and the cut starts at the top left of the body.
     origin = complex(middle([p for p in cut if p.imag < low.imag + 0.02]).real, middle(cut).imag)
@@ -32,7 +32,7 @@ def read_piece(cut, black):
     # The firm's name runs up the side.
     on_its_side = [[p * 1j for p in s] for s in lines]
     side = complex(outline[0].real + 4.65, (CORNICE - FEET) / 2)
-    name = read_line(on_its_side, side * 1j, ((high - low).imag - CORNICE - FEET) / 2 - 3 + 2.5j)
+    name = read_label(on_its_side, side * 1j, ((high - low).imag - CORNICE - FEET) / 2 - 3 + 3j)
     assert name == firm, f"the wardrobe of {firm} has {name} on its side"
     return Piece(letter, firm, outline, lines)
 

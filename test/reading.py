@@ -1,5 +1,5 @@
 """Reads lettering back from its pen strokes."""
-from shapes import corners, within
+from shapes import along, corners, middle, segments, within
 
 # A copy of the program's font. Each word is a stroke, and each pair of digits a point on a 4 by 6 grid.
 FONT = {
@@ -31,15 +31,36 @@ def read_line(strokes, center, reach):
     line = within(strokes, center - reach, center + reach)
     assert line, f"nothing is written at {center}"
 
-    # No letter has more than three strokes, so those give the height.
-    low, high = corners(sum(line[:3], []))
-    line = [[(p - low) * 6 / (high - low).imag for p in s] for s in line]
+    # The tail of a Q or a comma hangs one unit below the rest.
+    low, high = corners(sum(line, []))
+    for units in (6, 7):
+        unit = (high - low).imag / units
+        if text := spell([[(p - low) / unit for p in s] for s in line]):
+            assert round(6 * unit, 6) >= 2, f"{text} is small enough to blot"
+            return text
+    raise AssertionError(f"the text at {center} can't be read")
+
+
+def spell(line):
+    """What some strokes on the font's grid say, or None if they aren't all letters."""
     text, previous = "", 0
     while line:
         matches = [letter for letter, glyph in GLYPHS.items() if starts_with(line, glyph)]
-        assert matches, f"the text at {center} can't be read after {text!r}"
+        if not matches:
+            return None
         letter = max(matches, key=lambda each: len(GLYPHS[each]))
         left = (line[0][0] - GLYPHS[letter][0][0]).real
         text += " " * (round((left - previous) / ADVANCE) - 1) + letter
         line, previous = line[len(GLYPHS[letter]):], left
     return text
+
+
+def read_label(strokes, center, reach):
+    """Reads one line, or two. Two that are centered have a space between them, and staggered ones run on."""
+    label = within(strokes, center - reach, center + reach)
+    if any(abs(p.imag - center.imag) < 0.06 for s in label for p in along(segments(s), 0.1)):
+        return read_line(label, center, reach)
+
+    lines = [[s for s in label if (s[0].imag > center.imag) == is_lower] for is_lower in (False, True)]
+    first, second = (middle(sum(line, [])).real for line in lines)
+    return ("" if second - first > 0.7 else " ").join(read_line(line, center, reach) for line in lines)

@@ -1,0 +1,84 @@
+#!/usr/bin/env python3
+"""Reads named firms back from the sheets, and checks that nothing but their lettering differs from the usual ones."""
+import os
+import subprocess
+from concurrent.futures import ProcessPoolExecutor
+from pathlib import Path
+from tempfile import mkdtemp
+
+from answer_sheet import LOSERS_CORNERS, check_answer, headline
+from cut_out_and_race import read_race, read_sheet, read_stairs
+from pieces import check_round_mark
+from shapes import corners, within
+
+TOP = os.getcwd()
+LONGEST = ["Wolfeschlegelsteinhausenberger", "Quick, Quiet, Quaint, Quirky Q", "-Mrs Featherstone-Cholmondeley",
+           "'The Very Best Movers In Town'", "W" * 30]
+
+# A seed, how many rounds, and the names.
+PARTIES = [
+    ("5", 3, LONGEST),
+    ("11", None, ["Ada & Co.", "  Bob's   Vans "]),
+    ("23", None, ["Up, Up!", "No. 9", "Who Dunnit?", "Jo-Jo", "Plan: B"]),
+    ("23", 2, ["Ada & Co."]),
+    ("5", None, ["van winkle"]),
+    ("5", None, ["7", "--out", "Nineteen Letters Co", "Twenty Letters & Co."]),
+]
+
+
+def save(seed, rounds, names):
+    """Saves the sheets in a new working folder, and returns each one's bytes, in the order that they're listed."""
+    os.chdir(mkdtemp(dir=TOP))
+    options = ["--rounds", str(rounds)] * bool(rounds) + [word for name in names for word in ("--firm", name)]
+    listed = subprocess.check_output([os.environ["PROGRAM"], seed, *options, "--out", "sheets"], text=True).split()
+    assert sorted(listed) == sorted(os.listdir("sheets"))
+    return {name: Path("sheets", name).read_bytes() for name in listed}
+
+
+def without_names(sheet, places):
+    """All of a sheet but the black strokes that are wholly inside some rectangles."""
+    names = [s for low, high in places for s in within(sheet["decoration-black"], low, high)]
+    return {**sheet, "decoration-black": [s for s in sheet["decoration-black"] if s not in names]}
+
+
+def read_round(seed, number):
+    """Checks a race's two sheets. Returns its firms, and all that naming them mustn't change."""
+    pieces, answer = read_race(seed, number)
+    [winner] = (piece for piece in pieces if piece.letter == headline(answer)[0])
+    check_answer(answer, read_stairs(seed), pieces, winner)
+
+    sheet = read_sheet(seed, f"round-{number}-wardrobes" if number else "wardrobes")
+    on_wardrobes = []
+    for cut in sheet["cut"]:
+        if number:
+            check_round_mark(sheet, cut, number)
+        low, high = corners(cut)
+        caption = complex((low + high).real / 2, high.imag + 4)
+        on_wardrobes += [(caption - 31 - 2j, caption + 31 + 2j),
+                         (cut[0] + 1.7 + 3j, complex(cut[0].real + 7.6, high.imag - 10))]
+
+    # check_answer has found each wardrobe's own strokes in its panel.
+    on_answer = [(11 + 33j, 135 + 196j), (138 + 215j, 200 + 221j)] + [(c - 1, c + 61 + 74j) for c in LOSERS_CORNERS]
+    rest = without_names(sheet, on_wardrobes), without_names(answer, on_answer)
+    return [piece.firm for piece in pieces], rest
+
+
+def check_party(seed, rounds, names):
+    numbers = range(1, rounds + 1) if rounds else [None]
+    usual_files, usual = save(seed, rounds, []), [read_round(seed, number) for number in numbers]
+    named_files, named = save(seed, rounds, names), [read_round(seed, number) for number in numbers]
+    assert list(named_files) == list(usual_files)
+    for name in usual_files:
+        assert (named_files[name] == usual_files[name]) != name.endswith(("wardrobes.svg", "answer.svg")), name
+
+    mine = [" ".join(name.upper().split()) for name in names]
+    for (usual_firms, usual_rest), (firms, rest) in zip(usual, named):
+        assert rest == usual_rest, f"seed {seed}: more than the names has changed"
+        assert firms[:len(mine)] == mine, firms
+        for was, firm in list(zip(usual_firms, firms))[len(mine):]:
+            assert firm not in mine and (firm == was) != (was in mine), firms
+
+
+if __name__ == "__main__":
+    with ProcessPoolExecutor(3) as pool:
+        list(pool.map(check_party, *zip(*PARTIES)))
