@@ -1,6 +1,6 @@
 // The wardrobes as the players meet them: shuffled, lettered and hired out to rival firms.
 import random
-import ./own_firms { OwnFirms }
+import ./own_firms { OwnFirms, read_alike }
 import ./race { Attempt, Race, Round }
 
 pub data Entrant {
@@ -52,9 +52,11 @@ pub fn for_race(seed: Int, race: Race, round: Round? = none) -> List<Entrant> {
 
   claim every i in 0..5 {
     every j in 0..i {
-      result[i].letter != result[j].letter and result[i].firm != result[j].firm
+      result[i].letter != result[j].letter and not read_alike(result[i].firm, result[j].firm)
     }
   }
+
+  claim result.map(entrant => entrant.letter) == ["A", "B", "C", "D", "E"]
 
   // Winners and losers are marked alike.
   claim every entrant in result { entrant.round == round }
@@ -73,6 +75,30 @@ pub fn for_race(seed: Int, race: Race, round: Round? = none) -> List<Entrant> {
 // Gives the first wardrobes the player's own firms. It comes after the deal, so it can't disturb
 // it.
 pub fn renamed(usual: [Entrant], own: OwnFirms) -> List<Entrant> {
+  proved require usual.size == 5
+  proved require every i in 0..5 {
+    every j in 0..i { not read_alike(usual[i].firm, usual[j].firm) }
+  }
+
+  // Only the firms change, and no two of them can be mistaken for each other.
+  claim result.size == 5
+  claim every i, entrant in result {
+    identical(entrant, Entrant { ..usual[i], firm: entrant.firm })
+  }
+
+  claim every i in 0..5 {
+    every j in 0..i { not read_alike(result[i].firm, result[j].firm) }
+  }
+
+  claim every i, name in own.names { result[i].firm == name }
+  claim every i in own.names.size..5 {
+    if any name in own.names { read_alike(name, usual[i].firm) } {
+      firms.has(result[i].firm)
+    } else {
+      result[i].firm == usual[i].firm
+    }
+  }
+
   var entrants = List<Entrant>()
   for i, entrant in usual {
     firm = if i < own.names.size {

@@ -2,6 +2,13 @@
 
 // They're tidied and in capitals, as they'll be lettered. The first is wardrobe A's.
 pub type OwnFirms { pub readonly names: List<Text> = [] }
+  claim @names.size <= 5
+  claim every name in @names { 1 <= name.size <= 30 }
+  claim every i, name in @names {
+    every j in 0..i { not read_alike(name, @names[j]) }
+  }
+
+pub spec fn read_alike(one: Str, other: Str) -> Bool { one.upper_ascii() == other.upper_ascii() }
 
 pub table Problem | message: LogLine {
   too_many        | "--firm can be given five times at most"
