@@ -36,6 +36,17 @@ For each round, put out just the five wardrobes with its mark, and race as above
 
 Round 1 is the seed's usual race. No wardrobe comes back, and the letters and firms are dealt afresh each round. A round's sheets are the same however many you ask for, so you can plot two today and the rest next week. Only the score sheet changes, since it has a column for each round.
 
+## Your own firms
+To put your guests' names on the wardrobes, give `--firm` up to five times.
+
+    tmp/went-up 11 --firm "Ada & Co." --firm "Bob's Vans" --out party
+
+Wardrobe A is now ADA & CO. and B is BOB'S VANS, in every round if it's a match. The others keep their usual firms, except that one which reads like a name of yours gives way to another. Only the lettering changes, so it's the same race, in the same files.
+
+Spaces at a name's ends go, and a run of them becomes one. It then needs 1 to 30 characters, with at least one letter or digit. It may use A to Z in either case, digits, spaces and `. , : ! ' - ? &`. No two names may read the same in capitals.
+
+Names are lettered in capitals and in full, at least 2 mm tall except in the answer's scaled drawings. One of 20 characters or more may take two lines on its wardrobe's side.
+
 ## How sure it is
 **Checked on every run,** before any sheet is saved. A race that fails is thrown away, and each round of a match is a race.
 - The winner has a route around the turn that stays 1.5 mm from the walls at every moment. If it swaps ends, the end that led goes over 20 mm into the doorway.
@@ -55,6 +66,7 @@ Round 1 is the seed's usual race. No wardrobe comes back, and the letters and fi
 | One and the same loser is 6 mm shorter than the winner, and has 5% less paper, 3% less height times width and 3% less inside a rubber band. Each area has 5 square mm to spare. | Measuring an area, finding the bounds and the band, that an outline has its stated height, and that the spare covers the sheet's rounding. |
 | A winner that swaps ends has passed the doorway check. | Telling which end leads, and the doorway check itself. |
 | The five lettered wardrobes are the race's five, each with its own letter and firm. Just the race's winner is marked as the winner. | Drawing and lettering them. |
+| Naming firms changes no wardrobe, letter, attempt or winner. Your names go to A, B and so on in order. Each other wardrobe keeps its firm, or gets a built-in one if its own reads like one of yours. No two of the five read alike in capitals. | Tidying names and refusing bad ones, that there's always a built-in firm to spare, and that every round is given your names. Lettering them in full and 2 mm tall, and that nothing else on the sheets changes. |
 | A match has as many races as you asked for. The first is the seed's usual one, and all are on its stairs and have passed the checks. Asking for one more changes none of the others. | That each is drawn on its own round's sheets, and that those and the stairs' come out the same, byte for byte. |
 | Any two wardrobes in a match are of a different kind in cornice, front or feet. | That their cutting lines show it. |
 | Winners and losers are all given the same round to show. | Drawing the mark, and keeping it clear of the cut and of other strokes. |
@@ -77,10 +89,11 @@ The compiler also keeps the clock, files and fresh randomness away from the code
   - Each mark names its round, is at least 2.5 mm tall and over 1 mm inside the cut, and touches no other stroke.
   - The score sheet has its columns, five blank rows, no box under 15 mm, and the rules.
 - test/plot_more_later.py compares a seed's single race with its matches of two and three rounds.
+- test/name_the_firms.py saves four races and two matches, with and without names of up to 30 characters. Each name reads the same on its wardrobe, its caption and the answer, and is at least 2 mm tall. Away from the names and the answer's drawings, no stroke differs, and those drawings pass the checks above.
 - slow/many_matches.py times and checks six rounds of 31 seeds, and races a later round of 11. Of those 186 winners, 175 reverse. The same letter wins two rounds running 25 times in 155.
 - The search for a race or a round ends, and two runs of one seed save the same files.
 
 Nobody has tried it with real card and scissors yet.
 
 ## The code
-In src/, `stairs` and `wardrobe` make the shapes. `route` finds ways through and `jam` rules them out, both by searching a `maze`, and `race` puts those together. `rematch` finds a match's later rounds. `route_rules` says what the claims about routes mean. `pages`, `answer` and `scores` lay out the sheets.
+In src/, `stairs` and `wardrobe` make the shapes. `route` finds ways through and `jam` rules them out, both by searching a `maze`, and `race` puts those together. `rematch` finds a match's later rounds. `own_firms` checks your names, and `lineup` deals the letters and firms. `route_rules` says what the claims about routes mean. `pages`, `answer` and `scores` lay out the sheets.
