@@ -45,7 +45,7 @@ Wardrobe A is now ADA & CO. and B is BOB'S VANS, in every round if it's a match.
 
 Spaces at a name's ends go, and a run of them becomes one. It then needs 1 to 30 characters, with at least one letter or digit. It may use A to Z in either case, digits, spaces and `. , : ! ' - ? &`. No two names may read the same in capitals.
 
-Names are lettered in capitals and in full, at least 2 mm tall except in the answer's scaled drawings. One of 20 characters or more may take two lines on its wardrobe's side.
+Names are lettered in capitals, in full and at least 2 mm tall. The exception is the answer's scaled drawings, where they're smaller and a starburst may hide part of one. A name of 20 characters or more may take two lines on its wardrobe's side.
 
 ## How sure it is
 **Checked on every run,** before any sheet is saved. A race that fails is thrown away, and each round of a match is a race.
@@ -55,22 +55,29 @@ Names are lettered in capitals and in full, at least 2 mm tall except in the ans
 - Each loser's attempt passes through no wall, and ends past the post, within 2 mm of both walls. Face up and cut on its line, the loser can't get 15 mm farther.
 - No two wardrobes in a match have the same cornice, front and feet.
 
-**Proved.** The search only returns a race that has passed those checks. What passing means is claimed apart from the code that checks it, but the proofs stop at the geometry.
+**Proved.** The search only returns a race that has passed those checks, and the first table says what that guarantees. It isn't proved that the search ends.
 
-| Proved | Only tested |
+Two things are only tested, for all the rules below:
+- **The geometry:** placing a shape, measuring its size, its travel and its gap to the walls, and telling where it is on the stairs.
+- **The sheets:** that they draw the walls, wardrobes and routes that were checked, with the right letters, names and round marks, and that the answer names the right winner.
+
+| Proved of every race | Also only tested |
 |-|-|
-| The winner's route starts wholly below the stairs, ends wholly above them, and crosses the turn an odd number of times. No moment is skipped: each follows a measured pose, by less travel than that pose had to spare beyond 1.5 mm. | Placing a shape, measuring its gap to the walls and its travel, and telling a crossing. |
-| There are four losers. For each, face up and face down, no walk through the open cells of a grid of positions and angles leads from the lower flight to the upper. Each starting place is tried at every angle of the grid. | That a cell is only closed if the wardrobe fits nowhere in it with 1.5 mm trimmed off, and that the starts and goals span the flights. |
-| Each loser's attempt starts below the stairs, is measured as the winner's is but with no margin, and ends past the post, within 2 mm of each wall. | The same measuring. |
-| On that grid, face up and with nothing trimmed off, no walk takes a loser 15 mm past the end of its attempt. | The closing of cells, as above, and measuring how far up a cell is. |
-| One and the same loser is 6 mm shorter than the winner, and has 5% less paper, 3% less height times width and 3% less inside a rubber band. Each area has 5 square mm to spare. | Measuring an area, finding the bounds and the band, that an outline has its stated height, and that the spare covers the sheet's rounding. |
-| A winner that swaps ends has passed the doorway check. | Telling which end leads, and the doorway check itself. |
-| The five lettered wardrobes are the race's five, each with its own letter and firm. Just the race's winner is marked as the winner. | Drawing and lettering them. |
-| Naming firms changes no wardrobe, letter, attempt or winner. Your names go to A, B and so on in order. Each other wardrobe keeps its firm, or gets a built-in one if its own reads like one of yours. No two of the five read alike in capitals. | Tidying names and refusing bad ones, that there's always a built-in firm to spare, and that every round is given your names. Lettering them in full and 2 mm tall, and that nothing else on the sheets changes. |
-| A match has as many races as you asked for. The first is the seed's usual one, and all are on its stairs and have passed the checks. Asking for one more changes none of the others. | That each is drawn on its own round's sheets, and that those and the stairs' come out the same, byte for byte. |
-| Any two wardrobes in a match are of a different kind in cornice, front or feet. | That their cutting lines show it. |
-| Winners and losers are all given the same round to show. | Drawing the mark, and keeping it clear of the cut and of other strokes. |
-| A wardrobe whose drawers are shut isn't said to be caught by one. | Finding where it touches, and naming the other parts. |
+| The winner's route starts wholly below the stairs, goes by way of the turn, and ends wholly above them. It keeps 1.5 mm from the walls all the way, with no moment skipped. | |
+| There are four losers. For each, face up and face down, a search over a grid of positions and angles finds no way up, and it misses none that the grid has. | That no way on the grid means no way on paper, even with 1.5 mm trimmed off. |
+| Each loser's attempt starts below the stairs and passes through no wall. It ends with its nose past the post, and within 2 mm of both walls. | |
+| Face up and cut on its line, a loser has no way on the grid to get 15 mm farther than that. | That the same goes on paper. |
+| One and the same loser is at least 6 mm shorter than the winner, and has at least 5% less paper, 3% less height times width and 3% less area inside a rubber band. | That those margins survive the sheet's rounding. |
+| A winner that swaps ends has passed the doorway check. | That the check means a real reverse, over 20 mm into the doorway. |
+
+| Proved of letters, names and matches | Also only tested |
+|-|-|
+| Wardrobes A to E are the race's five, each with a different firm. Only the one that gets through counts as the winner. | That its letter is no clue. |
+| Naming firms changes no wardrobe, letter, attempt or winner. The names go to A, B and so on. Each other wardrobe keeps its firm, or gets another built-in one if its own reads like one of yours. No two of the five read alike in capitals. | That your names are taken from the command line in order, tidied or refused, and passed to every round. That there's always a built-in firm to spare, and that only the lettering changes on the sheets. |
+| A match has as many races as you asked for. The first is the seed's usual one, and all are on its stairs and have passed the checks. Asking for one more changes none of the others. | That each race goes on its own round's sheets, and that those and the stairs come out the same, byte for byte. |
+| Any two wardrobes in a match have a different kind of cornice, front or feet. | |
+| All five wardrobes in a round get the same mark, so it doesn't give the winner away. | That the mark is clear of the cut and of other strokes. |
+| A loser whose drawers are shut is never said to be caught by one. | That the part which gets the blame is one that touches. |
 
 The compiler also keeps the clock, files and fresh randomness away from the code that turns a seed into sheets.
 
