@@ -86,15 +86,23 @@ def losers_panel(answer, stairs, corner):
     return Panel(answer, stairs, corner, 60 + 68j, 0.39)
 
 
+def burst_centers(panel):
+    """A starburst is a star with one of half the size inside it."""
+    return [2 * small[0] - big[0] for big, small in zip(panel.orange[::2], panel.orange[1::2])]
+
+
+def read_blame(answer, corner):
+    remark = read_line(answer["decoration-orange"], corner + 30 + 77.5j, 31 + 2j)
+    return re.fullmatch(r"\w+! IT'S THE (\w+)\.", remark)[1]
+
+
 def check_loser(answer, stairs, piece, corner):
     caption = read_line(answer["decoration-black"], corner + 30 + 72j, 31 + 2.5j)
     assert caption == f"{piece.letter}: {piece.firm}", f"the panel of {piece.letter} says {caption}"
 
-    # A starburst is a star with one of half the size inside it.
     panel = losers_panel(answer, stairs, corner)
     assert len(panel.orange) == 4 and all(s[0] == s[-1] for s in panel.orange), f"{piece.letter} lacks two starbursts"
-    bursts = panel.orange[::2]
-    centers = [2 * small[0] - big[0] for big, small in zip(bursts, panel.orange[1::2])]
+    bursts, centers = panel.orange[::2], burst_centers(panel)
 
     panel.check_walls(stairs, bursts)
     pose = panel.find_portrait(piece, bursts)
@@ -111,8 +119,7 @@ def check_loser(answer, stairs, piece, corner):
     assert min(climbed(sum(panel.blue, []))) < min(climbed(stuck)), f"the fan of {piece.letter} isn't from below"
     assert max(climbed(stuck)) > climbed([stairs.post])[0], f"{piece.letter} stops before the post"
 
-    remark = read_line(answer["decoration-orange"], corner + 30 + 77.5j, 31 + 2j)
-    blamed = re.fullmatch(r"\w+! IT'S THE (\w+)\.", remark)[1]
+    blamed = read_blame(answer, corner)
     assert any(blamed in parts_at(piece, pose.local(p)) for p in centers), f"it isn't the {blamed} of {piece.letter}"
 
 

@@ -1,0 +1,28 @@
+#!/usr/bin/env python3
+"""Reads the blame for losers whose open drawers look innocent where they wedge. All but the last are at fault."""
+from concurrent.futures import ProcessPoolExecutor
+
+from answer_sheet import LOSERS_CORNERS, burst_centers, check_answer, headline, losers_panel, parts_at, read_blame
+from cut_out_and_race import cut_out
+
+# A seed, a loser, and the part that gets the blame and a starburst.
+CASES = [("101", "B", "DRAWER"), ("3", "C", "DRAWER"), ("2", "E", "DRAWER"), ("9", "B", "FEET")]
+
+
+def check_case(seed, letter, part):
+    stairs, pieces, answer = cut_out(seed)
+    [winner] = (piece for piece in pieces if piece.letter == headline(answer)[0])
+    check_answer(answer, stairs, pieces, winner)
+
+    losers = [piece for piece in pieces if piece is not winner]
+    [(piece, corner)] = (each for each in zip(losers, LOSERS_CORNERS) if each[0].letter == letter)
+    blamed = read_blame(answer, corner)
+    assert blamed == part, f"seed {seed}: {letter} is blamed on its {blamed}"
+    panel = losers_panel(answer, stairs, corner)
+    pose = panel.find_portrait(piece, panel.orange[::2])
+    assert any(part in parts_at(piece, pose.local(p)) for p in burst_centers(panel)), f"seed {seed}: no starburst on it"
+
+
+if __name__ == "__main__":
+    with ProcessPoolExecutor(2) as pool:
+        list(pool.map(check_case, *zip(*CASES)))
