@@ -1,7 +1,9 @@
 // The answer sheet, which traces each attempt as a fan of outlines.
 import math { tau }
 import ./art { Art }
+import ./clearance { Field }
 import ./geometry { Point, Polygon, Pose, direction, point, rectangle, subdivided }
+import ./jam
 import ./lettering
 import ./lineup { Entrant }
 import ./pages
@@ -10,7 +12,7 @@ import ./route { Route }
 import ./sheet { Pen, Sheet }
 import ./stairs { Stairs }
 import ./stairs_art
-import ./wardrobe { Wardrobe }
+import ./wardrobe { Style, Wardrobe }
 import ./wardrobe_art
 
 pub fn sheet(seed: Int, stairs: Stairs, entrants: [Entrant], round: Round? = none) -> Sheet {
@@ -116,7 +118,7 @@ fn draw_loser(edit page: Sheet, stairs: Stairs, entrant: Entrant, place: Int) {
   Attempt { wardrobe, route: way } = entrant.attempt
   outline = wardrobe.outline()
   stuck = outline.placed(way.end())
-  contacts = stairs.walls.map(wall => contact(stuck, wall))
+  Blame { part, contacts } = blame(stairs, entrant.attempt)
   bursts = contacts.map(at => starburst(at, 13.0))
 
   focus = geometry.Bounds.of(stuck.corners + bursts.flat_map(burst => burst.corners)).center()
@@ -137,9 +139,6 @@ fn draw_loser(edit page: Sheet, stairs: Stairs, entrant: Entrant, place: Int) {
     :black,
     pages.caption("{entrant.letter}: {entrant.firm}", point(left + 30.0, top + 72.0), 3.0),
   )
-  caught =
-    contacts.map(at => part_at(wardrobe, (at - way.end().at).rotate(direction(-way.end().angle))))
-  part = caught.min_by(each => Int(each)) else panic("the stairs have no walls")
   page.draw(
     :orange,
     lettering.text("{noise} It's the {part.name}.", point(left + 30.0, top + 77.5), 2.5),
@@ -196,6 +195,27 @@ fn starburst(center: Point, radius: F64) -> Polygon {
       i => center + direction(tau * F64(i) / F64(reaches.size)) * (radius * reaches[i]),
     ),
   }
+}
+
+// The part that a loser is said to be caught by, and the place of each wall's starburst.
+data Blame { part: Part, contacts: List<Point> }
+
+fn blame(stairs: Stairs, loser: Attempt) -> Blame {
+  // A loser that would easily go up with its drawer shut is never blamed on another part.
+  claim if result.part != :drawer and loser.wardrobe.style.pull is not none {
+    shut = Wardrobe { ..loser.wardrobe, style: Style { ..loser.wardrobe.style, pull: none } }
+    jam.has_no_easy_way(stairs, Field(stairs.walls), shut.outline())
+  }
+
+  // A wardrobe whose drawers are shut is never said to be caught by one.
+  claim if result.part == :drawer { loser.wardrobe.style.pull is not none }
+
+  (wardrobe, end) = (loser.wardrobe, loser.route.end())
+  stuck = wardrobe.outline().placed(end)
+  contacts = stairs.walls.map(wall => contact(stuck, wall))
+  caught = contacts.map(at => part_at(wardrobe, (at - end.at).rotate(direction(-end.angle))))
+  part = caught.min_by(each => Int(each)) else panic("the stairs have no walls")
+  Blame { part, contacts }
 }
 
 // Of two parts that touch, the earlier in this list gets the blame.

@@ -1,7 +1,7 @@
 import random
 import ./helpers
 import ./dice
-import ./wardrobe { Cornice, Height, Style }
+import ./wardrobe { Cornice, Height }
 
 test "a fan follows its route evenly, from end to end" {
   way = Route { poses: [0.0, 13.0, 42.0].map(x => Pose { at: point(x, 0.0), angle: 0.0 }) }

@@ -58,12 +58,18 @@ pub spec fn is_kept_below(stairs: Stairs, field: Field, outline: Polygon, climb:
   maze.has_no_way_through(boxes, cells_on_gate(stairs))
 }
 
+// With 1.5 mm added all round, no walk through open boxes leads from the lower gate to the upper
+// one.
+pub spec fn has_no_easy_way(stairs: Stairs, field: Field, outline: Polygon) -> Bool {
+  maze.has_no_way_through(Boxes(stairs, field, outline, trim: -1.5), cells_on_gate(stairs))
+}
+
 data Boxes {
   stairs: read Stairs,
   field: read Field,
   clusters: List<Cluster>,
   radius: F64,
-  trim: F64,    // how much is cut off the wardrobe, all round
+  trim: F64,    // how much is cut off the wardrobe all round, or added if it's negative
   finish: F64,  // the climb at which the search ends, unless the upper gate comes first
 }
 

@@ -142,7 +142,7 @@ fn describe_touch(stairs: Stairs, wardrobe: Wardrobe, pose: Pose, stop: Point) -
 
 test "no box is closed on a trimmed wardrobe that just fits, against the post or the radiator" {
   set_time_limit(600s)
-  (is_face_down, trim) = each((false, 1.5), (true, 1.5), (false, 0.0))
+  (is_face_down, trim) = each((false, 1.5), (true, 1.5), (false, 0.0), (false, -1.5))
   var rng = random.new(if is_face_down { 1 } else { 2 }), touches = Map<Text, Int>()
 
   // This pairs each cornice with each kind of feet.

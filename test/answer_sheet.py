@@ -1,12 +1,15 @@
 """Checks the answer's drawings and words against the pieces and the walls that were cut out."""
 import re
 
-from pieces import body_of
+from grid import gets_through
+from pieces import body_of, drawer_of, with_drawer_shut
 from reading import read_line
-from shapes import along, corners, depth, distance_to, edges, placements, segments, within
+from shapes import along, corners, depth, distance_to, edges, gap, placements, segments, within
 from sliding import MARGIN, check_way_up
 
 LOSERS_CORNERS = [139 + 33j, 139 + 116.5j, 11 + 200j, 75 + 200j]
+TOUCHING = 2
+ROUNDING = 0.03  # How much the sheet's rounding can change a gap.
 
 
 class Panel:
@@ -66,11 +69,9 @@ def check_fan(fan, stairs, piece, room):
 def parts_at(piece, p):
     """What a point of a piece's outline may be called. Where two parts meet, either will do."""
     top, bottom = body_of(piece)
-
-    # Only an open drawer has level edges on the front of the body.
-    level = [q for a, b in edges(piece.outline) if a.imag == b.imag and top + 1 < a.imag < bottom - 1 for q in (a, b)]
-    on_drawer = bool(level) and distance_to(segments(level), p) < 0.1
-    at_its_root = on_drawer and min(abs(p - level[0]), abs(p - level[-1])) < 1.1
+    drawer = drawer_of(piece)
+    on_drawer = bool(drawer) and distance_to(segments(drawer), p) < 0.1
+    at_its_root = on_drawer and min(abs(p - drawer[0]), abs(p - drawer[-1])) < 1.1
     on_body = top - 0.1 < p.imag < bottom + 0.1
     names = {
         "CORNICE": p.imag < top + 0.1,
@@ -96,6 +97,31 @@ def read_blame(answer, corner):
     return re.fullmatch(r"\w+! IT'S THE (\w+)\.", remark)[1]
 
 
+def is_nearest(center, chain, wall):
+    """Whether a starburst is on a chain of points, where that comes nearest to a wall."""
+    return distance_to(segments(chain), center) < 0.1 and distance_to(edges(wall), center) < gap(chain, wall) + 0.3
+
+
+def check_blame(stairs, piece, pose, centers, blamed):
+    """The blame and the starbursts go where the piece touches, unless shutting its drawer would let it go up."""
+    stuck, drawer = pose.place(piece.outline + piece.outline[:1]), pose.place(drawer_of(piece))
+    are_nearest = [is_nearest(center, stuck, wall) for wall, center in zip(stairs.walls, centers)]
+    follows_touch = all(are_nearest) and any(blamed in parts_at(piece, pose.local(p)) for p in centers)
+    if blamed != "DRAWER":
+        assert follows_touch, f"it isn't the {blamed} of {piece.letter}, or a starburst isn't where it touches"
+        assert not (drawer and gets_through(stairs, with_drawer_shut(piece), MARGIN)), \
+            f"{piece.letter} is blamed on its {blamed}, but goes up with its drawer shut"
+        return
+
+    assert drawer, f"{piece.letter} has no open drawer"
+    assert follows_touch or gets_through(stairs, with_drawer_shut(piece), 0), \
+        f"{piece.letter} is blamed on its drawer, but sticks with it shut"
+    for wall, center, is_at_touch in zip(stairs.walls, centers, are_nearest):
+        room = gap(drawer, wall)
+        is_on_drawer = room < TOUCHING + ROUNDING and is_nearest(center, drawer, wall)
+        assert is_on_drawer or (is_at_touch and room > TOUCHING - ROUNDING), f"a starburst of {piece.letter} is astray"
+
+
 def check_loser(answer, stairs, piece, corner):
     caption = read_line(answer["decoration-black"], corner + 30 + 72j, 31 + 2.5j)
     assert caption == f"{piece.letter}: {piece.firm}", f"the panel of {piece.letter} says {caption}"
@@ -107,10 +133,7 @@ def check_loser(answer, stairs, piece, corner):
     panel.check_walls(stairs, bursts)
     pose = panel.find_portrait(piece, bursts)
     stuck = pose.place(piece.outline + piece.outline[:1])
-    for wall, gap, center in zip(stairs.walls, stairs.gaps(stuck), centers):
-        assert 0 < gap < 2.03, f"{piece.letter} isn't wedged"  # The 0.03 is for the sheet's rounding.
-        assert distance_to(segments(stuck), center) < 0.1 and distance_to(edges(wall), center) < gap + 0.3, \
-            f"a starburst isn't where {piece.letter} touches"
+    assert all(0 < each < TOUCHING + ROUNDING for each in stairs.gaps(stuck)), f"{piece.letter} isn't wedged"
 
     def climbed(points):
         return [stairs.lower.local(p).real for p in points]
@@ -118,9 +141,7 @@ def check_loser(answer, stairs, piece, corner):
     check_fan(panel.blue, stairs, piece, 0)
     assert min(climbed(sum(panel.blue, []))) < min(climbed(stuck)), f"the fan of {piece.letter} isn't from below"
     assert max(climbed(stuck)) > climbed([stairs.post])[0], f"{piece.letter} stops before the post"
-
-    blamed = read_blame(answer, corner)
-    assert any(blamed in parts_at(piece, pose.local(p)) for p in centers), f"it isn't the {blamed} of {piece.letter}"
+    check_blame(stairs, piece, pose, centers, read_blame(answer, corner))
 
 
 def poses_of(fan, piece):

@@ -3,7 +3,7 @@ import math
 from collections import namedtuple
 
 from reading import GLYPHS, read_label, read_line, starts_with
-from shapes import along, area, corners, depth, gap, height, middle, rubber_band, segments, width, within
+from shapes import along, area, corners, depth, edges, gap, height, middle, rubber_band, segments, width, within
 
 CORNICE, FEET = 14, 7  # Their heights in mm.
 
@@ -64,23 +64,45 @@ def look_of(piece):
                22: "pagoda"}[sum(p.imag < top + 0.02 for p in piece.outline)]
     feet = {18: "bun", 12: "bracket", 10: "splayed", 6: "plinth",
             8: "peg"}[sum(p.imag > bottom - 0.02 for p in piece.outline)]
+    return cornice, front_of(piece)[0], feet
 
-    # An open drawer's two outer corners are the only ones that are level with another, and beyond it.
+
+def drawer_of(piece):
+    """An open drawer's four corners, from the front and back to it. Only it has level edges on the body's front."""
+    top, bottom = body_of(piece)
+    return [p for a, b in edges(piece.outline) if a.imag == b.imag and top + 1 < a.imag < bottom - 1 for p in (a, b)]
+
+
+def front_of(piece):
+    """The kind of front, and a function that gives its point at any height, even behind an open drawer."""
+    top, bottom = body_of(piece)
+    half = -piece.outline[0].real
     side = [p for p in piece.outline if p.real > 0 and top + 0.02 < p.imag < bottom - 0.02]
-    bows = [((p.imag - top) / (bottom - top), p.real + piece.outline[0].real) for p in side
-            if not any(q.imag == p.imag and q.real < p.real for q in side)]
+    bows = [(p.imag, p.real - half) for p in side if p not in drawer_of(piece)[1:3]]
     if all(abs(bow) < 0.03 for _, bow in bows):
-        return cornice, "flat", feet
+        return "flat", lambda y: complex(half, y)
 
-    def fits(curve):
-        bulge = sum(bow for _, bow in bows) / sum(curve(down) for down, _ in bows)
-        return all(abs(bow - bulge * curve(down)) < 0.05 for down, bow in bows)
+    def fitted(curve):
+        def shape(y):
+            return curve((y - top) / (bottom - top))
+
+        bulge = sum(bow for _, bow in bows) / sum(shape(y) for y, _ in bows)
+        if all(abs(bow - bulge * shape(y)) < 0.05 for y, bow in bows):
+            return lambda y: complex(half + bulge * shape(y), y)
 
     curves = {"bowed": lambda down: math.sin(math.pi * down),
               "pot-bellied": lambda down: math.sin(math.pi * down ** 2),
               "serpentine": lambda down: math.sin(math.tau * down) ** 2}
-    [front] = (name for name, curve in curves.items() if fits(curve))
-    return cornice, front, feet
+    [front] = ((name, point_at) for name, curve in curves.items() if (point_at := fitted(curve)))
+    return front
+
+
+def with_drawer_shut(piece):
+    """The outline of a piece whose drawer is open, with its front carried on behind that."""
+    drawer, (_, point_at) = drawer_of(piece), front_of(piece)
+    at = piece.outline.index(drawer[1])
+    behind = [point_at(p.imag) for p in along([(drawer[1], drawer[2])], 2)][1:]
+    return piece.outline[:at] + behind + piece.outline[at + 2:]
 
 
 def check_round_mark(sheet, cut, number):

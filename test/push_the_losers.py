@@ -4,7 +4,8 @@ import sys
 from concurrent.futures import ProcessPoolExecutor
 
 from answer_sheet import LOSERS_CORNERS, headline, losers_panel
-from cut_out_and_race import cut_out, gets_through
+from cut_out_and_race import cut_out
+from grid import gets_through
 
 MOST_CLIMB = 15  # From NOTES.md.
 
