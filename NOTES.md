@@ -15,6 +15,7 @@ None.
 9. No wardrobe comes twice in a match. Any two differ in cornice, front or feet.
 10. Naming firms changes only the lettering. The stairs, cutting lines, order and winners are the seed's usual ones.
 11. Each of my names reads the same on its wardrobe, its caption and the answer, and no two firms in a race read alike in capitals.
+12. A loser that would go up face up with its drawer shut, with 1.5 mm to spare, is never blamed on another part.
 
 ## Other rules
 - Ordinary scissor work is 1.5 mm all round, for the wardrobe's cut, the wall's cut and the gluing together.
@@ -26,6 +27,8 @@ None.
 - A winner either reverses in the doorway or keeps the same end first all the way. One that keeps going may still swing its tail over the threshold.
 - A reverse is a three-point turn: the end that leads goes over 20 mm past the threshold, and the other end leads from there on. It needn't be the winner's only way.
 - The answer shows each loser's farthest attempt face up, which isn't the only place where it can stick. Cut on its line, its middle can't get 15 mm farther than that, counted along both flights together. One that's cut too small or turned face down may stick farther up.
+- If a drawer that gets the blame is within 2 mm of a wall, that wall's starburst is on it. Any other starburst is where the loser comes nearest to its wall.
+- A loser that would still stick with its drawer shut, cut on its line, is blamed on a part that has a starburst: the first of drawer, cornice, feet, front and back. One that would go up with under 1.5 mm to spare may be blamed on that or on its drawer.
 - A starburst may cover a loser's letter, since the caption names it.
 - A match has 1 to 6 rounds, and every seed gives all six. Its stairs and walls are the seed's usual sheets, byte for byte.
 - Round 1 is the seed's usual race, with the same cutting lines, letters, firms and winner.

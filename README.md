@@ -16,6 +16,8 @@ That saves race number 7 as four A4 sheets, and lists them. It usually takes a f
 
 Shout go, grab a wardrobe, and slide it flat up your own stairs: in at the start, and all the way out past the finish. Just touching the word FINISH doesn't count, since some losers can. If it sticks, grab another. The answer traces every attempt as a fan of outlines, with starbursts where the losers wedge.
 
+If a loser would go up with its drawer shut, face up and with 1.5 mm to spare, the answer says "It's the drawer." Any other blame only names a part that touches a wall, and cutting that part off may not help.
+
 Plot at 100%, and not "fit to page". Everything is a pen stroke, including the lettering. Each pen has its own Inkscape layer: 1 to 3 are black, blue and orange decoration, and 4 has the red cutting lines, which decoration stays 1 mm away from.
 
 ## A match
@@ -70,14 +72,15 @@ Two things are only tested, for all the rules below:
 | One and the same loser is at least 6 mm shorter than the winner, and has at least 5% less paper, 3% less height times width and 3% less area inside a rubber band. | That those margins survive the sheet's rounding. |
 | A winner that swaps ends has passed the doorway check. | That the check means a real reverse, over 20 mm into the doorway. |
 
-| Proved of letters, names and matches | Also only tested |
+| Proved of letters, names, matches and blame | Also only tested |
 |-|-|
 | Wardrobes A to E are the race's five, each with a different firm. Only the one that gets through counts as the winner. | That its letter is no clue. |
 | Naming firms changes no wardrobe, letter, attempt or winner. The names go to A, B and so on. Each other wardrobe keeps its firm, or gets another built-in one if its own reads like one of yours. No two of the five read alike in capitals. | That your names are taken from the command line in order, tidied or refused, and passed to every round. That there's always a built-in firm to spare, and that only the lettering changes on the sheets. |
 | A match has as many races as you asked for. The first is the seed's usual one, and all are on its stairs and have passed the checks. Asking for one more changes none of the others. | That each race goes on its own round's sheets, and that those and the stairs come out the same, byte for byte. |
 | Any two wardrobes in a match have a different kind of cornice, front or feet. | |
 | All five wardrobes in a round get the same mark, so it doesn't give the winner away. | That the mark is clear of the cut and of other strokes. |
-| A loser whose drawers are shut is never said to be caught by one. | That the part which gets the blame is one that touches. |
+| A loser whose drawers are shut is never said to be caught by one. | |
+| If a loser's drawer is open and another part gets the blame, the grid has no way up for it face up, with that drawer shut and 1.5 mm to spare. | That the same goes on paper. That the part which gets the blame is one that touches, unless it's a drawer and shutting it lets the loser go up. Where the starbursts go. |
 
 The compiler also keeps the clock, files and fresh randomness away from the code that turns a seed into sheets.
 
@@ -87,11 +90,12 @@ The compiler also keeps the clock, files and fresh randomness away from the code
   - With 1.5 mm trimmed off, just one piece gets through, on a grid of 0.5 mm and 1 degree. That one can follow the answer's fan with the whole 1.5 mm to spare, by exact geometry.
   - One loser's cutting line is smaller than the winner's in all four ways, by the whole margins. test/size_them_up.py measures four more seeds.
   - Each piece's letter and firm match its caption and its panel on the answer.
-  - Each fan is of the right piece and clear of the walls, each starburst is where a loser touches, and the part that's blamed is there.
+  - Each fan is of the right piece and clear of the walls, and each starburst is where a loser is within 2 mm of one.
+  - A loser that goes up on the grid with its drawer shut and 1.5 mm to spare is blamed on that drawer, which has a starburst if it's that near a wall. One that still sticks is blamed on a part that touches. test/blame_the_drawer.py adds three losers whose drawers are at fault, though other parts are nearer to the walls.
   - The printed rules ask for all the way out, and the printed directions are what the winner's drawing does.
 - test/push_the_losers.py pushes the saved losers of three seeds on the same grid, and none gets 15 mm past its starbursts. slow/more_seeds.sh runs that too.
-- Most answers reverse in the doorway, and some don't. Nothing checks that the winner has no other way. The tests ask for 16 to 19 of 20 seeds. slow/many_answers.py asks for 170 to 190 of 200, and makes all the checks above on those, except the ones on the grid.
-- test/play_a_match.py reads every sheet of a six-round match, and makes the checks above on each round, except the ones on the grid. test/race_a_late_round.py makes those too, on one round of another.
+- Most answers reverse in the doorway, and some don't. Nothing checks that the winner has no other way. The tests ask for 16 to 19 of 20 seeds. slow/many_answers.py asks for 170 to 190 of 200, and makes all the checks above on those, except that only shut drawers are raced on the grid.
+- test/play_a_match.py reads every sheet of a six-round match, and makes the checks above on each round, except that only shut drawers are raced on the grid. test/race_a_late_round.py makes the rest too, on one round of another.
   - No two cutting lines have the same cornice, front and feet.
   - Each mark names its round, is at least 2.5 mm tall and over 1 mm inside the cut, and touches no other stroke.
   - The score sheet has its columns, five blank rows, no box under 15 mm, and the rules.

@@ -178,7 +178,7 @@ fn portrait(entrant: Entrant, pose: Pose) -> Art {
   art.placed(pose)
 }
 
-// The point of a wardrobe that's nearest to a wall.
+// The point of a wardrobe, or of its drawer, that's nearest to a wall.
 fn contact(stuck: Polygon, wall: Polygon) -> Point {
   subdivided(stuck.closed(), 0.5).min_by(p => wall.distance_to_edge(p))
     else panic("an outline is empty")
@@ -200,6 +200,7 @@ fn starburst(center: Point, radius: F64) -> Polygon {
 // The part that a loser is said to be caught by, and the place of each wall's starburst.
 data Blame { part: Part, contacts: List<Point> }
 
+// It's a part that touches, unless the loser would go up with its drawer shut.
 fn blame(stairs: Stairs, loser: Attempt) -> Blame {
   // A loser that would easily go up with its drawer shut is never blamed on another part.
   claim if result.part != :drawer and loser.wardrobe.style.pull is not none {
@@ -215,6 +216,18 @@ fn blame(stairs: Stairs, loser: Attempt) -> Blame {
   contacts = stairs.walls.map(wall => contact(stuck, wall))
   caught = contacts.map(at => part_at(wardrobe, (at - end.at).rotate(direction(-end.angle))))
   part = caught.min_by(each => Int(each)) else panic("the stairs have no walls")
+  if part != :drawer
+      and wardrobe.open_drawer() is some(drawer)
+      and not jam.is_too_tight(stairs, Field(stairs.walls), wardrobe.shut().outline()) {
+    placed = drawer.placed(end)
+    return Blame {
+      part: :drawer,
+      contacts: stairs.walls.map(wall => {
+        contact(if wall.gap_to(placed) < route.touching { placed } else { stuck }, wall)
+      }),
+    }
+  }
+
   Blame { part, contacts }
 }
 

@@ -58,6 +58,14 @@ pub spec fn is_kept_below(stairs: Stairs, field: Field, outline: Polygon, climb:
   maze.has_no_way_through(boxes, cells_on_gate(stairs))
 }
 
+// Whether the wardrobe, with this side up, is certain not to get through with the margin to spare.
+// The boxes are coarse, so one with as little as 0.5 mm to spare may not be ruled out.
+pub fn is_too_tight(stairs: Stairs, field: Field, outline: Polygon) -> Bool {
+  claim if result { has_no_easy_way(stairs, field, outline) }
+
+  maze.explore(Boxes(stairs, field, outline, trim: -margin), cells_on_gate(stairs)).goal is none
+}
+
 // With 1.5 mm added all round, no walk through open boxes leads from the lower gate to the upper
 // one.
 pub spec fn has_no_easy_way(stairs: Stairs, field: Field, outline: Polygon) -> Bool {

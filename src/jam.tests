@@ -17,6 +17,14 @@ test "a plank that's 1.2 mm bigger than that all round is a jam" {
   expect always_jams(stairs, Field(stairs.walls), plank(35.0 + 5.4, longest + 5.4))
 }
 
+test "a plank with 1.5 mm to spare isn't too tight, and one with none is" {
+  stairs = bare_turn()
+  width = each(22.0, 28.0, 35.0)
+  longest = 2.0 * (50.0 * F64(2).sqrt() - width)
+  expect not is_too_tight(stairs, Field(stairs.walls), plank(width - 3.0, longest - 3.0))
+  expect is_too_tight(stairs, Field(stairs.walls), plank(width, longest))
+}
+
 test "a plank isn't said to stop short of where it gets, or to get much farther" {
   // It's 1 mm too wide for a neck in the lower flight, or has 0.02 mm to spare.
   (gap, is_stopped) = each((39.0, true), (40.02, false))

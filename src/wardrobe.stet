@@ -111,6 +111,18 @@ pub fn Wardrobe.drawer_reach(self) -> F64? {
   max(@front_at(top).x, @front_at(top + drawer_height).x) + try @style.pull
 }
 
+// The part of the drawer that sticks out, clockwise from where it leaves the front, if one is open.
+pub fn Wardrobe.open_drawer(self) -> Polygon? {
+  reach = try @drawer_reach()
+  (top, bottom) = (@drawers_top(), @drawers_top() + drawer_height)
+  Polygon { corners: [@front_at(top), point(reach, top), point(reach, bottom), @front_at(bottom)] }
+}
+
+// The same wardrobe, with its drawer shut.
+pub fn Wardrobe.shut(self) -> Wardrobe {
+  Wardrobe { ..self, style: Style { ..@style, pull: none } }
+}
+
 // The cutting line, clockwise from the top left of the body.
 pub fn Wardrobe.outline(self) -> Polygon {
   half = @style.width / 2.0
@@ -118,12 +130,10 @@ pub fn Wardrobe.outline(self) -> Polygon {
   var corners = mirrored(cornice_profile(@style.cornice, half, @style.overhang))
     .map(p => { point(-p.x, top - p.y) })
 
-  if @drawer_reach() is some(reach) {
-    (drawer_top, drawer_bottom) = (@drawers_top(), @drawers_top() + drawer_height)
-    corners.append(@front_between(top, drawer_top))
-    corners.extend([@front_at(drawer_top), point(reach, drawer_top)])
-    corners.extend([point(reach, drawer_bottom), @front_at(drawer_bottom)])
-    corners.append(@front_between(drawer_bottom, bottom))
+  if @open_drawer() is some(drawer) {
+    corners.append(@front_between(top, @drawers_top()))
+    corners.extend(drawer.corners)
+    corners.append(@front_between(@drawers_top() + drawer_height, bottom))
   } else {
     corners.append(@front_between(top, bottom))
   }
