@@ -44,6 +44,11 @@ class Panel:
         return all(distance_to(self.ink.get((p.real // 4, p.imag // 4), []), p) < 0.1
                    or any(depth(burst, p) > -1.5 for burst in bursts) for p in points)
 
+    def share_of_name(self, piece, pose):
+        """How much of the firm's name has ink on it, from 0 to 1."""
+        points = pose.place(points_of_name(piece))
+        return sum(self.shows([p], ()) for p in points) / len(points)
+
     def check_walls(self, stairs, bursts=()):
         points = [p for wall in stairs.walls for p in along(edges(wall), 2) if self.frames(p)]
         assert self.frames(stairs.post) and self.shows(points, bursts), "a panel has other stairs"
@@ -57,6 +62,10 @@ class Panel:
                 if self.shows(pose.place(points), bursts):
                     return pose
         raise AssertionError(f"the panel of {piece.letter} doesn't show that wardrobe")
+
+
+def points_of_name(piece):
+    return [p for s in piece.name for p in [*along(segments(s), 0.1), s[-1]]]
 
 
 def check_fan(fan, stairs, piece, room):
@@ -180,11 +189,15 @@ def headline(answer):
     return read_line(answer["decoration-black"], 169 + 208j, 32 + 4j)
 
 
+def winners_panel(answer, stairs):
+    return Panel(answer, stairs, 11 + 33j, 124 + 163j, 0.63)
+
+
 def check_winner(answer, stairs, piece):
     assert headline(answer) == f"{piece.letter} WENT UP!", "it names a loser"
     assert read_line(answer["decoration-black"], 169 + 218j, 32 + 3j) == piece.firm, "it names another firm"
 
-    panel = Panel(answer, stairs, 11 + 33j, 124 + 163j, 0.63)
+    panel = winners_panel(answer, stairs)
     panel.check_walls(stairs)
     turning = panel.find_portrait(piece)
     for fan in (panel.blue, panel.orange):

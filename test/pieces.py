@@ -7,8 +7,9 @@ from shapes import along, area, corners, depth, edges, gap, height, middle, rubb
 
 CORNICE, FEET = 14, 7  # Their heights in mm.
 
-# The outline and the black lines on it are upright, with the origin in the middle of the body.
-Piece = namedtuple("Piece", "letter firm outline lines")
+# The outline and the black lines on it are upright, with the origin in the middle of the body. `name` has
+# just the lines that spell the firm.
+Piece = namedtuple("Piece", "letter firm outline lines name")
 Size = namedtuple("Size", "paper height box band")
 
 
@@ -31,10 +32,12 @@ def read_piece(cut, black):
 
     # The firm's name runs up the side.
     on_its_side = [[p * 1j for p in s] for s in lines]
-    side = complex(outline[0].real + 4.65, (CORNICE - FEET) / 2)
-    name = read_label(on_its_side, side * 1j, ((high - low).imag - CORNICE - FEET) / 2 - 3 + 3j)
-    assert name == firm, f"the wardrobe of {firm} has {name} on its side"
-    return Piece(letter, firm, outline, lines)
+    side = complex(outline[0].real + 4.65, (CORNICE - FEET) / 2) * 1j
+    reach = ((high - low).imag - CORNICE - FEET) / 2 - 3 + 3j
+    label = read_label(on_its_side, side, reach)
+    assert label == firm, f"the wardrobe of {firm} has {label} on its side"
+    name = [[p * -1j for p in s] for s in within(on_its_side, side - reach, side + reach)]
+    return Piece(letter, firm, outline, lines, name)
 
 
 def read_pieces(sheet):
