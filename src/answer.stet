@@ -70,7 +70,7 @@ fn draw_winner(edit page: Sheet, stairs: Stairs, entrant: Entrant) {
   turning = outline.placed(poses[turn])
   panel.draw(edit page, :blue, fan(outline, poses[..turn]).behind(turning, 0.5))
   panel.draw(edit page, :orange, fan(outline, poses[turn + 1..]).behind(turning, 0.5))
-  panel.draw(edit page, :black, portrait(entrant, poses[turn]))
+  panel.draw(edit page, :black, portrait(entrant, poses[turn], []))
 
   page.draw(:black, lettering.text("{entrant.letter} went up!", point(169.0, 208.0), 6.0))
   page.draw(:black, pages.caption(entrant.firm, point(169.0, 218.0), 3.6))
@@ -127,7 +127,7 @@ fn draw_loser(edit page: Sheet, stairs: Stairs, entrant: Entrant, place: Int) {
   panel.draw_stairs(edit page, stairs, bursts)
   poses = snapshots(way, outline, 9.0).filter(pose => stairs.lower.forward_of(pose.at) > 0.0)
   panel.draw(edit page, :blue, behind_all(fan(outline, poses), bursts + [stuck]))
-  panel.draw(edit page, :black, behind_all(portrait(entrant, way.end()), bursts))
+  panel.draw(edit page, :black, portrait(entrant, way.end(), bursts))
 
   var flashes = Art {}
   for at in contacts {
@@ -171,11 +171,11 @@ fn fan(outline: Polygon, poses: [Pose]) -> Art {
   art
 }
 
-fn portrait(entrant: Entrant, pose: Pose) -> Art {
+fn portrait(entrant: Entrant, pose: Pose, bursts: [Polygon]) -> Art {
   wardrobe = entrant.attempt.wardrobe
   var art = wardrobe_art.decorate(wardrobe, entrant.letter, entrant.firm, entrant.round).lines
   art.outline(wardrobe.outline())
-  art.placed(pose)
+  behind_all(art.placed(pose), bursts)
 }
 
 // The point of a wardrobe, or of its drawer, that's nearest to a wall.

@@ -68,6 +68,38 @@ test "each edge of any wardrobe is blamed on its own part, wherever the wardrobe
   }
 }
 
+test "wherever a starburst lands, a name is whole or else left off" (
+  seed: u32,
+  cornice: Cornice,
+  height: Height,
+) {
+  var rng = random.new(seed)
+  wardrobe = Wardrobe { style: Style.random(edit rng, cornice), height }
+  pose = Pose { at: point(100.0, 150.0), angle: rng.float() * tau }
+  firm = each("Jo", "Lugg & Sons", "The Very Best Movers In Town!")
+  attempt = Attempt { wardrobe, route: Route { poses: [pose] } }
+  named = Entrant { letter: "A", firm, attempt, is_winner: false }
+  blank = Entrant { ..named, firm: " " }
+  name = strokes_beyond(portrait(named, pose, []), portrait(blank, pose, []))
+  expect name.size >= 2
+
+  on_outline = subdivided(wardrobe.outline().placed(pose).closed(), 0.5)
+  bursts = rng.sample(on_outline, 2).map(at => starburst(at, 13.0))
+  shown = strokes_beyond(portrait(named, pose, bursts), portrait(blank, pose, bursts))
+
+  // A starburst has a halo of 1 mm, and hides that too.
+  points = name.flat_map(stroke => subdivided(stroke, 0.1))
+  if shown.is_empty() {
+    expect points.any(p => bursts.any(burst => burst.depth(p) > -1.1))
+  } else {
+    expect shown == name and points.all(p => bursts.all(burst => burst.depth(p) < -0.9))
+  }
+}
+
+fn strokes_beyond(art: Art, other: Art) -> List<List<Point>> {
+  art.strokes.filter(stroke => not other.strokes.has(stroke))
+}
+
 test "the directions name the end that leads" {
   stairs = helpers.bare_turn()
   start = Pose { at: point(25.0, 200.0), angle: 0.0 }

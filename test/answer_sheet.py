@@ -1,4 +1,5 @@
 """Checks the answer's drawings and words against the pieces and the walls that were cut out."""
+import math
 import re
 
 from grid import gets_through
@@ -49,13 +50,20 @@ class Panel:
         points = pose.place(points_of_name(piece))
         return sum(self.shows([p], ()) for p in points) / len(points)
 
+    def check_name(self, piece, pose, bursts=()):
+        """The name is left off if a starburst or its 1 mm halo would hide any of it, and is whole if not."""
+        room = min((-depth(burst, p) for burst in bursts for p in pose.place(points_of_name(piece))), default=math.inf)
+        share = self.share_of_name(piece, pose)
+        assert (share == 0 and room < 1.1) or (share == 1 and room > 0.9), \
+            f"the drawing has {share:.0%} of {piece.firm}, which is {room:.2f} mm from a starburst"
+
     def check_walls(self, stairs, bursts=()):
         points = [p for wall in stairs.walls for p in along(edges(wall), 2) if self.frames(p)]
         assert self.frames(stairs.post) and self.shows(points, bursts), "a panel has other stairs"
 
     def find_portrait(self, piece, bursts=()):
-        """Where the piece is drawn with all its black lines, which include its letter and its firm."""
-        strokes = [piece.outline + piece.outline[:1]] + piece.lines
+        """Where the piece is drawn with its letter and all its other black lines, apart from its firm's name."""
+        strokes = [piece.outline + piece.outline[:1]] + [s for s in piece.lines if s not in piece.name]
         points = [p for s in strokes for p in along(segments(s), 1)]
         for stroke in sorted((s for s in self.black if len(s) >= 4), key=len, reverse=True):
             for pose in placements(stroke, piece.outline):
@@ -141,6 +149,7 @@ def check_loser(answer, stairs, piece, corner):
 
     panel.check_walls(stairs, bursts)
     pose = panel.find_portrait(piece, bursts)
+    panel.check_name(piece, pose, bursts)
     stuck = pose.place(piece.outline + piece.outline[:1])
     assert all(0 < each < TOUCHING + ROUNDING for each in stairs.gaps(stuck)), f"{piece.letter} isn't wedged"
 
@@ -200,6 +209,7 @@ def check_winner(answer, stairs, piece):
     panel = winners_panel(answer, stairs)
     panel.check_walls(stairs)
     turning = panel.find_portrait(piece)
+    panel.check_name(piece, turning)
     for fan in (panel.blue, panel.orange):
         check_fan(fan, stairs, piece, MARGIN)
 
