@@ -16,6 +16,7 @@ None.
 10. Naming firms changes only the lettering. The stairs, cutting lines, order and winners are the seed's usual ones.
 11. Each of my names reads the same on its wardrobe, its caption and the answer, and no two firms in a race read alike in capitals.
 12. A loser that would go up face up with its drawer shut, with 1.5 mm to spare, is never blamed on another part.
+13. No drawing shows only part of a firm's name.
 
 ## Other rules
 - Ordinary scissor work is 1.5 mm all round, for the wardrobe's cut, the wall's cut and the gluing together.
@@ -30,6 +31,7 @@ None.
 - If a drawer that gets the blame is within 2 mm of a wall, that wall's starburst is on it. Any other starburst is where the loser comes nearest to its wall.
 - A loser that would still stick with its drawer shut, cut on its line, is blamed on a part that has a starburst: the first of drawer, cornice, feet, front and back. One that would go up with under 1.5 mm to spare may be blamed on that or on its drawer.
 - A starburst may cover a loser's letter, since the caption names it.
+- A starburst also hides what's within 1 mm of it, at the wardrobe's full size. If that's any of a firm's name, built-in or mine, on one line or two, all of the name is left off that drawing. Otherwise it stays.
 - A match has 1 to 6 rounds, and every seed gives all six. Its stairs and walls are the seed's usual sheets, byte for byte.
 - Round 1 is the seed's usual race, with the same cutting lines, letters, firms and winner.
 - Letters and built-in firms are dealt afresh each round, without regard to the last, and my names stay on their letters. So a firm may come back, and the same letter wins two rounds running about one time in five.
@@ -40,7 +42,7 @@ None.
 - The score sheet has five rows, with a column for a name, one for each round and one for the total. No box is under 15 mm either way. It gives away nothing about the wardrobes.
 - `--firm` takes the next argument as the name, even if it starts with a dash. Only plain spaces are tidied, so a tab or a line break is refused.
 - A built-in firm that reads like one of my names gives way to one that the race wouldn't have had.
-- My name is lettered in full and at least 2 mm tall, except in the answer's scaled drawings. A long one shrinks toward that, and is always on one line in the captions and the answer's headline.
+- My name is always lettered in full. It's at least 2 mm tall, except in the answer's scaled drawings. A long one shrinks toward that, and is always on one line in the captions and the answer's headline.
 - A name that's still too long for its wardrobe's side takes two lines there, which only happens from 20 characters up. It breaks at the space nearest its middle, and the lines are centered. If no space will do, it breaks after a hyphen, or else in the middle of the name. Then nothing is added, and the lines are staggered to show that they run on.
 - Sheets that are already in the folder under the same names are replaced. Other files are left alone, even the later rounds of a longer match.
 - It exits with 2 for a bad command line, and with 1 if it can't save a sheet. Then it lists none, though the earlier sheets stay saved.

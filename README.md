@@ -47,7 +47,7 @@ Wardrobe A is now ADA & CO. and B is BOB'S VANS, in every round if it's a match.
 
 Spaces at a name's ends go, and a run of them becomes one. It then needs 1 to 30 characters, with at least one letter or digit. It may use A to Z in either case, digits, spaces and `. , : ! ' - ? &`. No two names may read the same in capitals.
 
-Names are lettered in capitals, in full and at least 2 mm tall. The exception is the answer's scaled drawings, where they're smaller and a starburst may hide part of one. A name of 20 characters or more may take two lines on its wardrobe's side.
+Names are lettered in capitals, in full and at least 2 mm tall. They're smaller in the answer's scaled drawings. If a starburst would hide any of a firm's name there, all of it is left off that drawing, and the caption still gives it. A name of 20 characters or more may take two lines on its wardrobe's side.
 
 ## How sure it is
 **Checked on every run,** before any sheet is saved. A race that fails is thrown away, and each round of a match is a race.
@@ -89,7 +89,7 @@ The compiler also keeps the clock, files and fresh randomness away from the code
   - The sheets have nothing but strokes, stay on the page and keep decoration off the cuts.
   - With 1.5 mm trimmed off, just one piece gets through, on a grid of 0.5 mm and 1 degree. That one can follow the answer's fan with the whole 1.5 mm to spare, by exact geometry.
   - One loser's cutting line is smaller than the winner's in all four ways, by the whole margins. test/size_them_up.py measures four more seeds.
-  - Each piece's letter and firm match its caption and its panel on the answer.
+  - Each piece's letter and firm match its caption and its panel on the answer. A drawing has all of its firm's name, or none if a starburst would hide some. test/keep_names_whole.py adds two parties where one would.
   - Each fan is of the right piece and clear of the walls, and each starburst is where a loser is within 2 mm of one.
   - A loser that goes up on the grid with its drawer shut and 1.5 mm to spare is blamed on that drawer, which has a starburst if it's that near a wall. One that still sticks is blamed on a part that touches. test/blame_the_drawer.py adds three losers whose drawers are at fault, though other parts are nearer to the walls.
   - The printed rules ask for all the way out, and the printed directions are what the winner's drawing does.

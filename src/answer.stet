@@ -171,9 +171,12 @@ fn fan(outline: Polygon, poses: [Pose]) -> Art {
   art
 }
 
+// Part of a name can read as another, so it's left off if the starbursts would hide any of it.
 fn portrait(entrant: Entrant, pose: Pose, bursts: [Polygon]) -> Art {
   wardrobe = entrant.attempt.wardrobe
-  var art = wardrobe_art.decorate(wardrobe, entrant.letter, entrant.firm, entrant.round).lines
+  name = wardrobe_art.name_on_side(wardrobe, entrant.firm).placed(pose)
+  firm: Str? = if behind_all(name, bursts) == name { entrant.firm } else { none }
+  var art = wardrobe_art.decorate(wardrobe, entrant.letter, firm, entrant.round).lines
   art.outline(wardrobe.outline())
   behind_all(art.placed(pose), bursts)
 }

@@ -14,7 +14,7 @@ const border = 1.3
 // The strokes for two pens, all inside the border.
 pub data Decoration { lines: Art, color: Art }
 
-pub fn decorate(wardrobe: Wardrobe, letter: Str, firm: Str, round: Round? = none) -> Decoration {
+pub fn decorate(wardrobe: Wardrobe, letter: Str, firm: Str?, round: Round? = none) -> Decoration {
   painted = body(wardrobe, firm, round)
   var lines = painted.lines, color = painted.color
   (top, bottom) = (wardrobe.body_top(), wardrobe.body_bottom())
@@ -46,10 +46,10 @@ fn sunburst(badge: Point, floor: F64) -> Art {
   art.trimmed(p => floor - 0.7 - p.y)
 }
 
-fn body(wardrobe: Wardrobe, firm: Str, round: Round?) -> Decoration {
+fn body(wardrobe: Wardrobe, firm: Str?, round: Round?) -> Decoration {
   half = wardrobe.style.width / 2.0
   (left, right) = (side_width - half, half - border)
-  (top, bottom) = (wardrobe.body_top() + 1.2, wardrobe.body_bottom() - 1.2)
+  (top, bottom) = between_moldings(wardrobe)
   drawers_top = wardrobe.drawers_top()
   drawers_bottom = drawers_top + 2.0 * drawer_height
 
@@ -83,11 +83,21 @@ fn body(wardrobe: Wardrobe, firm: Str, round: Round?) -> Decoration {
   }
 
   if round is some(number) { whole.lines.add(round_mark(wardrobe, number)) }
-
-  name = lettering.label(firm, point(0.0, 0.0), bottom - top - 5.0, 3.6)
-  side = point(-half + (border + side_width) / 2.0, (top + bottom) / 2.0)
-  whole.lines.add(name.placed(Pose { at: side, angle: -pi / 2.0 }))
+  if firm is some(name) { whole.lines.add(name_on_side(wardrobe, name)) }
   whole
+}
+
+// The top and the bottom of the body, inside its moldings.
+fn between_moldings(wardrobe: Wardrobe) -> (F64, F64) {
+  (wardrobe.body_top() + 1.2, wardrobe.body_bottom() - 1.2)
+}
+
+// The firm's name runs up the side panel.
+pub fn name_on_side(wardrobe: Wardrobe, firm: Str) -> Art {
+  (top, bottom) = between_moldings(wardrobe)
+  name = lettering.label(firm, point(0.0, 0.0), bottom - top - 5.0, 3.6)
+  side = point((border + side_width) / 2.0 - wardrobe.style.width / 2.0, (top + bottom) / 2.0)
+  name.placed(Pose { at: side, angle: -pi / 2.0 })
 }
 
 // It takes the place of the lower drawer's knobs. That drawer is never open, and has nothing else
