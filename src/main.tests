@@ -49,13 +49,42 @@ test "a match saves each round's two sheets, under titles that name it" with sce
       23-scores.svg
 
       """
-    expect run_command("23 --rounds 2 --out match") == CommandResult { stdout: listed }
+    expect run_command("23 --rounds 2 --out match") == CommandResult {
+      stdout: listed,
+      stderr: "Finding 2 rounds. This can take over a minute.\n",
+    }
+
     for round in 1..=2 {
       for name in ["wardrobes", "answer"] {
         expect read_file("match/23-round-{round}-{name}.svg") is some(svg)
           and svg.contains("no. 23: round {round} - the {name}</title>")
       }
     }
+  })
+}
+
+test "a match of one round has nothing to warn of" with scenarios {
+  set_time_limit(300s)
+  with_tool(() => {
+    listed = """
+      3-stairs.svg
+      3-walls.svg
+      3-round-1-wardrobes.svg
+      3-round-1-answer.svg
+      3-scores.svg
+
+      """
+    expect run_command("3 --rounds 1 --out match") == CommandResult { stdout: listed }
+  })
+}
+
+test "nor has a match that never starts" with scenarios {
+  with_tool(() => {
+    (options, exit_code, named) =
+      each(("--firm '?!' --out match", 2, "--firm"), ("", 2, "--out"), ("--out taken", 1, "taken"))
+    outcome = run_command("3 --rounds 2 {options}")
+    expect outcome.exit_code == exit_code and outcome.stdout == ""
+    expect outcome.stderr.contains(named) and not outcome.stderr.contains("Finding")
   })
 }
 
