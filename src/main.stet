@@ -23,6 +23,9 @@ Options is cli.Cli {
 
 type Seed = Int where it >= 0
 
+// The search for a second round or more never starts without a word to whoever is waiting.
+claim before race.rounds(_, count) { count == 1 or io.print_error called }
+
 // It can't reach a clock, a file or fresh randomness, so a seed always gives the same sheets.
 fn sheets_for(seed: Seed, rounds: Round?, own: OwnFirms) -> List<(Text, Sheet)> uses nothing {
   races = race.rounds(seed, rounds else 1)
