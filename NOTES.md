@@ -33,6 +33,7 @@ None.
 - A starburst may cover a loser's letter, since the caption names it.
 - A starburst also hides what's within 1 mm of it, at the wardrobe's full size. If that's any of a firm's name, built-in or mine, on one line or two, all of the name is left off that drawing. Otherwise it stays.
 - A match has 1 to 6 rounds, and every seed gives all six. Its stairs and walls are the seed's usual sheets, byte for byte.
+- A match's warning that it may be slow comes once the folder has been made, so a run that can't make it only prints the error. The warning is dropped if standard error is closed or broken.
 - Round 1 is the seed's usual race, with the same cutting lines, letters, firms and winner.
 - Letters and built-in firms are dealt afresh each round, without regard to the last, and my names stay on their letters. So a firm may come back, and the same letter wins two rounds running about one time in five.
 - Once one winner in a match hasn't reversed, the later ones do, unless such winners are hard to find on those stairs.

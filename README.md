@@ -25,7 +25,9 @@ To glue once and play all evening, ask for 1 to 6 rounds on the same stairs.
 
     tmp/went-up 7 --rounds 6 --out sheets
 
-Six rounds usually take about 11 seconds, and the worst of seeds 0 to 29 took 27, on four cores. It saves and lists these:
+Six rounds usually take about 11 seconds on four cores, but some stairs are much slower. The worst that's known is `24747 --rounds 6`, which can take over 70 seconds. So before it searches, a match of two or more rounds says so on standard error: `Finding 6 rounds. This can take over a minute.`
+
+It saves and lists these:
 
 | Sheet | Plot | Then |
 |-|-|-|
@@ -77,6 +79,7 @@ Two things are only tested, for all the rules below:
 | Wardrobes A to E are the race's five, each with a different firm. Only the one that gets through counts as the winner. | That its letter is no clue. |
 | Naming firms changes no wardrobe, letter, attempt or winner. The names go to A, B and so on. Each other wardrobe keeps its firm, or gets another built-in one if its own reads like one of yours. No two of the five read alike in capitals. | That your names are taken from the command line in order, tidied or refused, and passed to every round. That there's always a built-in firm to spare, and that only the lettering changes on the sheets. |
 | A match has as many races as you asked for. The first is the seed's usual one, and all are on its stairs and have passed the checks. Asking for one more changes none of the others. | That each race goes on its own round's sheets, and that those and the stairs come out the same, byte for byte. |
+| A match of two or more rounds prints to standard error before it searches. | What it says there, that nothing else says it, and that the sheets are saved even if that stream is closed. |
 | Any two wardrobes in a match have a different kind of cornice, front or feet. | |
 | All five wardrobes in a round get the same mark, so it doesn't give the winner away. | That the mark is clear of the cut and of other strokes. |
 | A loser whose drawers are shut is never said to be caught by one. | |
@@ -100,6 +103,7 @@ The compiler also keeps the clock, files and fresh randomness away from the code
   - Each mark names its round, is at least 2.5 mm tall and over 1 mm inside the cut, and touches no other stroke.
   - The score sheet has its columns, five blank rows, no box under 15 mm, and the rules.
 - test/plot_more_later.py compares a seed's single race with its matches of two and three rounds.
+- test/wait_for_a_match.py reads the warning while the search is still going, and saves a match with nobody listening.
 - test/name_the_firms.py saves four races and two matches, with and without names of up to 30 characters. Each name reads the same on its wardrobe, its caption and the answer, and is at least 2 mm tall. Away from the names and the answer's drawings, no stroke differs, and those drawings pass the checks above.
 - slow/many_matches.py times and checks six rounds of 31 seeds, and races a later round of 11. Of those 186 winners, 175 reverse. The same letter wins two rounds running 25 times in 155.
 - The search for a race or a round ends, and two runs of one seed save the same files.

@@ -24,7 +24,7 @@ Options is cli.Cli {
 type Seed = Int where it >= 0
 
 // The search for a second round or more never starts without a word to whoever is waiting.
-claim before race.rounds(_, count) { count == 1 or io.print_error called }
+claim before sheets_for(_, rounds, _) { (rounds else 1) == 1 or io.print_error called }
 
 // It can't reach a clock, a file or fresh randomness, so a seed always gives the same sheets.
 fn sheets_for(seed: Seed, rounds: Round?, own: OwnFirms) -> List<(Text, Sheet)> uses nothing {
@@ -56,6 +56,10 @@ fn race_sheets(seed: Seed, race: Race, round: Round?, own: OwnFirms) -> List<(Te
 // Returns the files' names.
 fn save_sheets(seed: Seed, rounds: Round?, own: OwnFirms, folder: Path) -> List<Text> {
   io.make_folders(folder)
+  if rounds is some(count) and count > 1 {
+    io.print_error("Finding {count} rounds. This can take over a minute.")
+  }
+
   var file_names = List<Text>()
   for (name, sheet) in sheets_for(seed, rounds, own) {
     file_name = "{seed}-{name}.svg"
