@@ -23,7 +23,7 @@ None.
 - Sizes are measured on the cutting lines. Height and width are overall, as a wardrobe stands on the sheet, with cornice, feet and any open drawer. The smaller loser may be wider than the winner.
 - A race has five wardrobes, each with a different cornice and a different firm.
 - One or two losers are only 64 to 66 mm tall, with their drawers halfway up.
-- Every loser fits onto the stairs, and gets its nose past the post before it wedges.
+- Every loser fits onto the stairs, and before it wedges, its nose gets over 5 mm past the post's middle, along the lower flight.
 - The doorway leads to a dead-end room across the outer corner. The radiator always faces the post.
 - A winner either reverses in the doorway or keeps the same end first all the way. One that keeps going may still swing its tail over the threshold.
 - A reverse is a three-point turn: the end that leads goes over 20 mm past the threshold, and the other end leads from there on. It needn't be the winner's only way.

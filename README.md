@@ -56,7 +56,7 @@ Names are lettered in capitals, in full and at least 2 mm tall. They're smaller 
 - The winner has a route around the turn that stays 1.5 mm from the walls at every moment. If it swaps ends, the end that led goes over 20 mm into the doorway.
 - Each loser jams even with 1.5 mm trimmed off all round, whichever end goes first and whichever face is up.
 - One and the same loser is at least 6 mm shorter than the winner, and has at least 5% less paper, 3% less height times width and 3% less area inside a rubber band.
-- Each loser's attempt passes through no wall, and ends past the post, within 2 mm of both walls. Face up and cut on its line, the loser can't get 15 mm farther.
+- Each loser's attempt passes through no wall, and ends within 2 mm of both walls. Its nose gets over 5 mm past the post's middle, along the lower flight, so it may still be beside the post. Face up and cut on its line, the loser can't get 15 mm farther.
 - No two wardrobes in a match have the same cornice, front and feet.
 
 **Proved.** The search only returns a race that has passed those checks, and the first table says what that guarantees. It isn't proved that the search ends.
@@ -69,7 +69,7 @@ Two things are only tested, for all the rules below:
 |-|-|
 | The winner's route starts wholly below the stairs, goes by way of the turn, and ends wholly above them. It keeps 1.5 mm from the walls all the way, with no moment skipped. | |
 | There are four losers. For each, face up and face down, a search over a grid of positions and angles finds no way up, and it misses none that the grid has. | That no way on the grid means no way on paper, even with 1.5 mm trimmed off. |
-| Each loser's attempt starts below the stairs and passes through no wall. It ends with its nose past the post, and within 2 mm of both walls. | |
+| Each loser's attempt starts below the stairs and passes through no wall. It ends within 2 mm of both walls, with its nose over 5 mm past the post's middle, along the lower flight. | |
 | Face up and cut on its line, a loser has no way on the grid to get 15 mm farther than that. | That the same goes on paper. |
 | One and the same loser is at least 6 mm shorter than the winner, and has at least 5% less paper, 3% less height times width and 3% less area inside a rubber band. | That those margins survive the sheet's rounding. |
 | A winner that swaps ends has passed the doorway check. | That the check means a real reverse, over 20 mm into the doorway. |

@@ -121,7 +121,7 @@ pub fn best_attempt(stairs: Stairs, field: Field, outline: Polygon) -> Route? {
 pub const touching = 2.0
 
 // Whether it comes from below the stairs without passing through a wall, and ends with its nose
-// well past the post and a wall touching it on each side.
+// over 5 mm past the post's middle and a wall touching it on each side.
 pub fn Route.wedges(self, stairs: Stairs, outline: Polygon) -> Bool {
   claim if result { @ends_wedged(stairs, outline) }
 

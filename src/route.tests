@@ -81,7 +81,7 @@ test "an attempt only wedges if it meets each condition" {
   expect slide([(25.0, 205.0), (25.0, 60.0)]).wedges(bare_turn(), tee)
   cheat = each(
     slide([(25.0, 195.0), (25.0, 60.0)]),                 // It has a head start.
-    slide([(25.0, 205.0), (25.0, 86.0)]),                 // Its nose is only 4 mm past the post.
+    slide([(25.0, 205.0), (25.0, 86.0)]),                 // It's only 4 mm past the post's middle.
     slide([(25.0, 205.0), (26.5, 100.0), (25.0, 60.0)]),  // It dips into a wall.
   )
   expect not cheat.wedges(bare_turn(), tee)

@@ -11,8 +11,8 @@ pub spec fn Route.is_way_up(self, stairs: Stairs, outline: Polygon) -> Bool {
     and @has_room(stairs, outline, 1.5)
 }
 
-// From wholly below the stairs, through no wall, until its nose is past the post and each wall is
-// within 2 mm.
+// From wholly below the stairs, through no wall, until its nose is over 5 mm past the post's
+// middle, along the lower flight, and each wall is within 2 mm.
 pub spec fn Route.ends_wedged(self, stairs: Stairs, outline: Polygon) -> Bool {
   if @poses.size == 0 { return false }
   stuck = outline.placed(@poses[@poses.size - 1])

@@ -158,7 +158,7 @@ def check_loser(answer, stairs, piece, corner):
 
     check_fan(panel.blue, stairs, piece, 0)
     assert min(climbed(sum(panel.blue, []))) < min(climbed(stuck)), f"the fan of {piece.letter} isn't from below"
-    assert max(climbed(stuck)) > climbed([stairs.post])[0], f"{piece.letter} stops before the post"
+    assert max(climbed(stuck)) > climbed([stairs.post])[0] + 5 - ROUNDING, f"{piece.letter} stops too soon"
     check_blame(stairs, piece, pose, centers, read_blame(answer, corner))
 
 
