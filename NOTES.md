@@ -21,6 +21,7 @@ None.
 ## Other rules
 - Ordinary scissor work is 1.5 mm all round, for the wardrobe's cut, the wall's cut and the gluing together.
 - Sizes are measured on the cutting lines. Height and width are overall, as a wardrobe stands on the sheet, with cornice, feet and any open drawer. The smaller loser may be wider than the winner.
+- The winner needn't be hard to guess. A player with a ruler can pick it.
 - A race has five wardrobes, each with a different cornice and a different firm.
 - One or two losers are only 64 to 66 mm tall, with their drawers halfway up.
 - Every loser fits onto the stairs, and before it wedges, its nose gets over 5 mm past the post's middle, along the lower flight.

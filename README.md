@@ -18,6 +18,8 @@ Shout go, grab a wardrobe, and slide it flat up your own stairs: in at the start
 
 If a loser would go up with its drawer shut, face up and with 1.5 mm to spare, the answer says "It's the drawer." Any other blame only names a part that touches a wall, and cutting that part off may not help.
 
+If you're the host, keep rulers off the table. A player with one can pick the winner without trying any: leave out the one or two short wardrobes, and it's almost surely whichever of the rest has the least height times width.
+
 Plot at 100%, and not "fit to page". Everything is a pen stroke, including the lettering. Each pen has its own Inkscape layer: 1 to 3 are black, blue and orange decoration, and 4 has the red cutting lines, which decoration stays 1 mm away from.
 
 ## A match

@@ -1,4 +1,5 @@
 # Reviews
+The owner has since settled all the questions below. NOTES.md and README.md say what holds today.
 
 ## 2027-01-07, at 156da46
 **No bug found.**
