@@ -96,7 +96,7 @@ The compiler also keeps the clock, files and fresh randomness away from the code
   - One loser's cutting line is smaller than the winner's in all four ways, by the whole margins. test/size_them_up.py measures four more seeds.
   - Each piece's letter and firm match its caption and its panel on the answer. A drawing has all of its firm's name, or none if a starburst would hide some. test/keep_names_whole.py adds two parties where one would.
   - Each fan is of the right piece and clear of the walls, and each starburst is where a loser is within 2 mm of one.
-  - A loser that goes up on the grid with its drawer shut and 1.5 mm to spare is blamed on that drawer, which has a starburst if it's that near a wall. One that still sticks is blamed on a part that touches. test/blame_the_drawer.py adds three losers whose drawers are at fault, though other parts are nearer to the walls.
+  - A loser that goes up on the grid with its drawer shut and 1.5 mm to spare is blamed on that drawer, which has a starburst if it's that near a wall. One that still sticks is blamed on a part that touches. test/blame_the_drawer.py adds four losers whose drawers are at fault, though other parts are nearer to the walls.
   - The printed rules ask for all the way out, and the printed directions are what the winner's drawing does.
 - test/push_the_losers.py pushes the saved losers of three seeds on the same grid, and none gets 15 mm past its starbursts. slow/more_seeds.sh runs that too.
 - Most answers reverse in the doorway, and some don't. Nothing checks that the winner has no other way. The tests ask for 16 to 19 of 20 seeds. slow/many_answers.py asks for 170 to 190 of 200, and makes all the checks above on those, except that only shut drawers are raced on the grid.

@@ -5,11 +5,12 @@ from concurrent.futures import ProcessPoolExecutor
 from answer_sheet import LOSERS_CORNERS, burst_centers, check_answer, headline, losers_panel, parts_at, read_blame
 from cut_out_and_race import cut_out
 
-# A seed, a loser, and the part that gets the blame and a starburst.
-CASES = [("101", "B", "DRAWER"), ("3", "C", "DRAWER"), ("2", "E", "DRAWER"), ("9", "B", "FEET")]
+# A seed, a loser, the part that gets the blame, and whether it's near enough to a wall to have a starburst.
+CASES = [("101", "B", "DRAWER", True), ("3", "C", "DRAWER", True), ("2", "E", "DRAWER", True),
+         ("99", "A", "DRAWER", False), ("9", "B", "FEET", True)]
 
 
-def check_case(seed, letter, part):
+def check_case(seed, letter, part, has_burst):
     stairs, pieces, answer = cut_out(seed)
     [winner] = (piece for piece in pieces if piece.letter == headline(answer)[0])
     check_answer(answer, stairs, pieces, winner)
@@ -20,7 +21,7 @@ def check_case(seed, letter, part):
     assert blamed == part, f"seed {seed}: {letter} is blamed on its {blamed}"
     panel = losers_panel(answer, stairs, corner)
     pose = panel.find_portrait(piece, panel.orange[::2])
-    assert any(part in parts_at(piece, pose.local(p)) for p in burst_centers(panel)), f"seed {seed}: no starburst on it"
+    assert any(part in parts_at(piece, pose.local(p)) for p in burst_centers(panel)) == has_burst, f"seed {seed}"
 
 
 if __name__ == "__main__":
