@@ -44,7 +44,7 @@ None.
 - The score sheet has five rows, with a column for a name, one for each round and one for the total. No box is under 15 mm either way. It gives away nothing about the wardrobes.
 - `--firm` takes the next argument as the name, even if it starts with a dash. Only plain spaces are tidied, so a tab or a line break is refused.
 - A built-in firm that reads like one of my names gives way to one that the race wouldn't have had.
-- My name is always lettered in full. It's at least 2 mm tall, except in the answer's scaled drawings. A long one shrinks toward that, and is always on one line in the captions and the answer's headline.
+- Wherever my name is lettered, it's in full. It's at least 2 mm tall, except in the answer's scaled drawings. A long one shrinks toward that, and is always on one line in the captions and the answer's headline.
 - A name that's still too long for its wardrobe's side takes two lines there, which only happens from 20 characters up. It breaks at the space nearest its middle, and the lines are centered. If no space will do, it breaks after a hyphen, or else in the middle of the name. Then nothing is added, and the lines are staggered to show that they run on.
 - Sheets that are already in the folder under the same names are replaced. Other files are left alone, even the later rounds of a longer match.
 - It exits with 2 for a bad command line, and with 1 if it can't save a sheet. Then it lists none, though the earlier sheets stay saved.

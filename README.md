@@ -81,7 +81,7 @@ Two things are only tested, for all the rules below:
 | Wardrobes A to E are the race's five, each with a different firm. Only the one that gets through counts as the winner. | That its letter is no clue. |
 | Naming firms changes no wardrobe, letter, attempt or winner. The names go to A, B and so on. Each other wardrobe keeps its firm, or gets another built-in one if its own reads like one of yours. No two of the five read alike in capitals. | That your names are taken from the command line in order, tidied or refused, and passed to every round. That there's always a built-in firm to spare, and that only the lettering changes on the sheets. |
 | A match has as many races as you asked for. The first is the seed's usual one, and all are on its stairs and have passed the checks. Asking for one more changes none of the others. | That each race goes on its own round's sheets, and that those and the stairs come out the same, byte for byte. |
-| A match of two or more rounds prints to standard error before it searches. | What it says there, that nothing else says it, and that the sheets are saved even if that stream is closed. |
+| A match of two or more rounds prints to standard error before it searches. | What it says there, that other runs don't say it, and that the sheets are saved even if that stream is closed. |
 | Any two wardrobes in a match have a different kind of cornice, front or feet. | |
 | All five wardrobes in a round get the same mark, so it doesn't give the winner away. | That the mark is clear of the cut and of other strokes. |
 | A loser whose drawers are shut is never said to be caught by one. | |
