@@ -5,7 +5,7 @@ Plotter sheets for a cut-out race. Five firms of movers each have a paper wardro
     stet build -o tmp/went-up
     tmp/went-up 7 --out sheets
 
-That saves race number 7 as four A4 sheets, and lists them. It usually takes a few seconds, and sometimes twenty. A seed is any whole number from 0 to 2^63 - 1, and if you leave it out, you get a random one.
+That saves race number 7 as four A4 sheets, and lists them. It usually takes a few seconds, and sometimes twenty. A seed is any whole number from 0 to 2^63 - 1, and if you leave it out, you get a random one. A seed's race may change from one version of the program to the next, so plot a whole set with one version.
 
 | Sheet | Plot | Then |
 |-|-|-|
