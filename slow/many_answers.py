@@ -10,9 +10,9 @@ from concurrent.futures import ProcessPoolExecutor
 from pathlib import Path
 
 sys.path.insert(0, str(Path(__file__).resolve().parent.parent / "test"))
-from answer_sheet import check_answer, headline
+from checker.answer_sheet import check_answer, headline
 from cut_out_and_race import cut_out
-from pieces import check_not_smallest
+from checker.pieces import check_not_smallest
 
 
 def reverses(seed):

@@ -11,7 +11,8 @@ import time
 from pathlib import Path
 
 sys.path.insert(0, str(Path(__file__).resolve().parent.parent / "test"))
-from play_a_match import check_match, save_match
+from checker.match import check_match
+from play_a_match import save_match
 from race_a_late_round import race_round
 
 if __name__ == "__main__":

@@ -2,7 +2,7 @@
 """Reads the blame for losers whose open drawers look innocent where they wedge. All but the last are at fault."""
 from concurrent.futures import ProcessPoolExecutor
 
-from answer_sheet import LOSERS_CORNERS, burst_centers, check_answer, headline, losers_panel, parts_at, read_blame
+from checker.answer_sheet import LOSERS_CORNERS, burst_centers, check_answer, headline, losers_panel, parts_at, read_blame
 from cut_out_and_race import cut_out
 
 # A seed, a loser, the part that gets the blame, and whether it's near enough to a wall to have a starburst.

@@ -1,7 +1,7 @@
 #!/usr/bin/env python3
 """Measures how much of each name is in the answer's drawings, on races where starbursts land on names."""
-from answer_sheet import LOSERS_CORNERS, check_answer, headline, losers_panel, winners_panel
-from cut_out_and_race import read_race, read_stairs
+from checker.answer_sheet import LOSERS_CORNERS, check_answer, headline, losers_panel, winners_panel
+from checker.sheets import read_race, read_stairs
 from name_the_firms import save
 
 

@@ -6,10 +6,10 @@ from concurrent.futures import ProcessPoolExecutor
 from pathlib import Path
 from tempfile import mkdtemp
 
-from answer_sheet import LOSERS_CORNERS, check_answer, headline
-from cut_out_and_race import read_race, read_sheet, read_stairs
-from pieces import check_round_mark
-from shapes import corners, within
+from checker.answer_sheet import LOSERS_CORNERS, check_answer, headline
+from checker.sheets import read_race, read_sheet, read_stairs
+from checker.pieces import check_round_mark
+from checker.shapes import corners, within
 
 TOP = os.getcwd()
 LONGEST = ["Wolfeschlegelsteinhausenberger", "Quick, Quiet, Quaint, Quirky Q", "-Mrs Featherstone-Cholmondeley",

@@ -4,9 +4,10 @@ import os
 import subprocess
 from pathlib import Path
 
-from answer_sheet import headline
-from cut_out_and_race import read_race
-from play_a_match import check_match, save_match
+from checker.answer_sheet import headline
+from checker.sheets import read_race
+from checker.match import check_match
+from play_a_match import save_match
 
 
 def files_in(folder):

@@ -1,8 +1,9 @@
 #!/usr/bin/env python3
 """Cuts out the last round of a match, races its wardrobes on the match's stairs, and pushes its losers."""
-from cut_out_and_race import check_race, read_race, read_stairs
-from play_a_match import check_match, save_match
-from push_the_losers import check_losers
+from checker.match import check_match
+from checker.racing import check_losers, check_race
+from checker.sheets import read_race, read_stairs
+from play_a_match import save_match
 
 
 def race_round(seed, number):

@@ -4,9 +4,9 @@ import os
 import subprocess
 import sys
 
-from answer_sheet import headline
-from cut_out_and_race import read_sheet
-from pieces import check_not_smallest, read_pieces
+from checker.answer_sheet import headline
+from checker.sheets import read_sheet
+from checker.pieces import check_not_smallest, read_pieces
 
 
 def check_seed(seed):

@@ -1,7 +1,7 @@
 """Races a shape up the stairs, on a grid of positions and angles."""
 import math
 
-from shapes import along, crossings, depth, edges
+from .shapes import along, crossings, depth, edges
 
 DOT = 0.5  # mm between the dots of the bitmaps that the race is run on
 ANGLES = 360

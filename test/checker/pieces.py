@@ -2,8 +2,8 @@
 import math
 from collections import namedtuple
 
-from reading import GLYPHS, read_label, read_line, starts_with
-from shapes import along, area, corners, depth, edges, gap, height, middle, rubber_band, segments, width, within
+from .reading import GLYPHS, read_label, read_line, starts_with
+from .shapes import along, area, corners, depth, edges, gap, height, middle, rubber_band, segments, width, within
 
 CORNICE, FEET = 14, 7  # Their heights in mm.
 

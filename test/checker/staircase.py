@@ -1,5 +1,5 @@
 """The stairs, as far as they can be told from the two walls' cutting lines."""
-from shapes import Pose, cross, depth, gap
+from .shapes import Pose, cross, depth, gap
 
 
 class Staircase:

@@ -2,11 +2,11 @@
 import math
 import re
 
-from grid import gets_through
-from pieces import body_of, drawer_of, with_drawer_shut
-from reading import read_line
-from shapes import along, corners, depth, distance_to, edges, gap, placements, segments, within
-from sliding import MARGIN, check_way_up
+from .grid import gets_through
+from .pieces import body_of, drawer_of, with_drawer_shut
+from .reading import read_line
+from .shapes import along, corners, depth, distance_to, edges, gap, placements, segments, within
+from .sliding import MARGIN, check_way_up
 
 LOSERS_CORNERS = [139 + 33j, 139 + 116.5j, 11 + 200j, 75 + 200j]
 TOUCHING = 2

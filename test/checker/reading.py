@@ -1,5 +1,5 @@
 """Reads lettering back from its pen strokes."""
-from shapes import along, corners, middle, segments, within
+from .shapes import along, corners, middle, segments, within
 
 # A copy of the program's font. Each word is a stroke, and each pair of digits a point on a 4 by 6 grid.
 FONT = {

@@ -2,7 +2,7 @@
 import cmath
 import itertools
 
-from shapes import Pose, depth, middle
+from .shapes import Pose, depth, middle
 
 MARGIN = 1.5  # From NOTES.md, with nothing allowed for rounding.
 

@@ -1,6 +1,6 @@
 """Checks the score sheet's table and its rules."""
-from reading import read_line
-from shapes import within
+from .reading import read_line
+from .shapes import within
 
 RULES = ("Whoever gets a wardrobe all the way out scores 1 point. "
          "Whoever won the last round counts to three before grabbing. "
