@@ -11,13 +11,13 @@ from pathlib import Path
 
 sys.path.insert(0, str(Path(__file__).resolve().parent.parent / "test"))
 from checker.answer_sheet import check_answer, headline
-from cut_out_and_race import cut_out
 from checker.pieces import check_not_smallest
+from checker.program import save
 
 
 def reverses(seed):
     try:
-        stairs, pieces, answer = cut_out(str(seed))
+        stairs, pieces, answer = save(str(seed)).read_race()
         [named] = (piece for piece in pieces if piece.letter == headline(answer)[0])
         check_not_smallest(pieces, named)
         return check_answer(answer, stairs, pieces, named)

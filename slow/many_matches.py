@@ -12,8 +12,8 @@ from pathlib import Path
 
 sys.path.insert(0, str(Path(__file__).resolve().parent.parent / "test"))
 from checker.match import check_match
-from play_a_match import save_match
-from race_a_late_round import race_round
+from checker.program import save
+from checker.racing import check_losers, check_race
 
 if __name__ == "__main__":
     seconds, reversing, repeats = [], [], []
@@ -21,15 +21,17 @@ if __name__ == "__main__":
         os.chdir(folder)
         for i, seed in enumerate(map(str, [*range(30), 2 ** 63 - 1])):
             start = time.monotonic()
-            save_match(seed, 6)
+            match = save(seed, 6)
             seconds.append(time.monotonic() - start)
             print(f"seed {seed}: {seconds[-1]:.1f} s", flush=True)
-            letters, reverses = check_match(seed, 6)
+            letters, reverses = check_match(match)
             assert sum(reverses) > 3, f"most of its winners don't reverse: {reverses}"
             reversing += reverses
             repeats += [a == b for a, b in zip(letters, letters[1:])]
             if i % 3 == 0:
-                race_round(seed, 2 + i % 5)
+                race = match.read_race(2 + i % 5)
+                check_race(*race)
+                check_losers(*race)
 
     print(f"seeds 0 to 29 usually take {statistics.median(seconds[:30]):.1f} s, and at worst {max(seconds[:30]):.1f} s")
     print(f"{sum(reversing)} of {len(reversing)} winners reverse")

@@ -3,7 +3,7 @@
 from concurrent.futures import ProcessPoolExecutor
 
 from checker.answer_sheet import LOSERS_CORNERS, burst_centers, check_answer, headline, losers_panel, parts_at, read_blame
-from cut_out_and_race import cut_out
+from checker.program import save
 
 # A seed, a loser, the part that gets the blame, and whether it's near enough to a wall to have a starburst.
 CASES = [("101", "B", "DRAWER", True), ("3", "C", "DRAWER", True), ("2", "E", "DRAWER", True),
@@ -11,7 +11,7 @@ CASES = [("101", "B", "DRAWER", True), ("3", "C", "DRAWER", True), ("2", "E", "D
 
 
 def check_case(seed, letter, part, has_burst):
-    stairs, pieces, answer = cut_out(seed)
+    stairs, pieces, answer = save(seed).read_race()
     [winner] = (piece for piece in pieces if piece.letter == headline(answer)[0])
     check_answer(answer, stairs, pieces, winner)
 

@@ -3,24 +3,16 @@
 
 It shares no code with the program, but knows its font and page layout. Its arguments are the seeds to try.
 """
-import os
-import subprocess
 import sys
 
+from checker.program import save
 from checker.racing import check_race
-from checker.sheets import read_race, read_stairs
-
-
-def cut_out(seed):
-    """Saves and checks a seed's sheets, and returns the stairs, the pieces and the answer."""
-    subprocess.run([os.environ["PROGRAM"], seed, "--out", "sheets"], check=True, stdout=subprocess.DEVNULL)
-    return read_stairs(seed), *read_race(seed)
 
 
 def check_seed(seed):
     """Returns whether the winner reverses."""
     print(f"seed {seed}", flush=True)
-    return check_race(*cut_out(seed))
+    return check_race(*save(seed).read_race())
 
 
 if __name__ == "__main__":

@@ -1,14 +1,12 @@
 #!/usr/bin/env python3
 """Measures how much of each name is in the answer's drawings, on races where starbursts land on names."""
 from checker.answer_sheet import LOSERS_CORNERS, check_answer, headline, losers_panel, winners_panel
-from checker.sheets import read_race, read_stairs
-from name_the_firms import save
+from checker.program import save
 
 
 def shares_of_names(seed, names):
     """Returns the winner's firm, and how much of each firm's name is in its drawing. It checks the captions too."""
-    save(seed, None, names)
-    stairs, (pieces, answer) = read_stairs(seed), read_race(seed)
+    stairs, pieces, answer = save(seed, firms=names).read_race()
     [winner] = (piece for piece in pieces if piece.letter == headline(answer)[0])
     check_answer(answer, stairs, pieces, winner)
 

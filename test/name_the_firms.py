@@ -1,17 +1,12 @@
 #!/usr/bin/env python3
 """Reads named firms back from the sheets, and checks that nothing but their lettering differs from the usual ones."""
-import os
-import subprocess
 from concurrent.futures import ProcessPoolExecutor
-from pathlib import Path
-from tempfile import mkdtemp
 
 from checker.answer_sheet import LOSERS_CORNERS, check_answer, headline
-from checker.sheets import read_race, read_sheet, read_stairs
 from checker.pieces import check_round_mark
+from checker.program import save
 from checker.shapes import corners, within
 
-TOP = os.getcwd()
 LONGEST = ["Wolfeschlegelsteinhausenberger", "Quick, Quiet, Quaint, Quirky Q", "-Mrs Featherstone-Cholmondeley",
            "'The Very Best Movers In Town'", "W" * 30]
 
@@ -26,28 +21,19 @@ PARTIES = [
 ]
 
 
-def save(seed, rounds, names):
-    """Saves the sheets in a new working folder, and returns each one's bytes, in the order that they're listed."""
-    os.chdir(mkdtemp(dir=TOP))
-    options = ["--rounds", str(rounds)] * bool(rounds) + [word for name in names for word in ("--firm", name)]
-    listed = subprocess.check_output([os.environ["PROGRAM"], seed, *options, "--out", "sheets"], text=True).split()
-    assert sorted(listed) == sorted(os.listdir("sheets"))
-    return {name: Path("sheets", name).read_bytes() for name in listed}
-
-
 def without_names(sheet, places):
     """All of a sheet but the black strokes that are wholly inside some rectangles."""
     names = [s for low, high in places for s in within(sheet["decoration-black"], low, high)]
     return {**sheet, "decoration-black": [s for s in sheet["decoration-black"] if s not in names]}
 
 
-def read_round(seed, number):
+def read_round(saved, number):
     """Checks a race's two sheets. Returns its firms, and all that naming them mustn't change."""
-    pieces, answer = read_race(seed, number)
+    stairs, pieces, answer = saved.read_race(number)
     [winner] = (piece for piece in pieces if piece.letter == headline(answer)[0])
-    check_answer(answer, read_stairs(seed), pieces, winner)
+    check_answer(answer, stairs, pieces, winner)
 
-    sheet = read_sheet(seed, f"round-{number}-wardrobes" if number else "wardrobes")
+    sheet = saved.read_sheet("wardrobes", number)
     on_wardrobes = []
     for cut in sheet["cut"]:
         if number:
@@ -64,15 +50,14 @@ def read_round(seed, number):
 
 
 def check_party(seed, rounds, names):
-    numbers = range(1, rounds + 1) if rounds else [None]
-    usual_files, usual = save(seed, rounds, []), [read_round(seed, number) for number in numbers]
-    named_files, named = save(seed, rounds, names), [read_round(seed, number) for number in numbers]
-    assert list(named_files) == list(usual_files)
+    usual, named = save(seed, rounds), save(seed, rounds, names)
+    usual_files, named_files = usual.files(), named.files()
     for name in usual_files:
         assert (named_files[name] == usual_files[name]) != name.endswith(("wardrobes.svg", "answer.svg")), name
 
     mine = [" ".join(name.upper().split()) for name in names]
-    for (usual_firms, usual_rest), (firms, rest) in zip(usual, named):
+    for number in usual.numbers():
+        (usual_firms, usual_rest), (firms, rest) = read_round(usual, number), read_round(named, number)
         assert rest == usual_rest, f"seed {seed}: more than the names has changed"
         assert firms[:len(mine)] == mine, firms
         for was, firm in list(zip(usual_firms, firms))[len(mine):]:

@@ -2,13 +2,13 @@
 """Checks that each loser really stops where the answer draws its starbursts. Its arguments are the seeds to try."""
 import sys
 
+from checker.program import save
 from checker.racing import check_losers
-from cut_out_and_race import cut_out
 
 
 def check_seed(seed):
     print(f"seed {seed}", flush=True)
-    check_losers(*cut_out(seed))
+    check_losers(*save(seed).read_race())
 
 
 if __name__ == "__main__":

@@ -4,12 +4,12 @@ import os
 import select
 import subprocess
 
-PROGRAM = os.environ["PROGRAM"]
+from checker.program import command, save
 
 
 def check_warning_comes_first(rounds):
     """Seed 24747 has the slowest known match, which is stopped as soon as it has spoken."""
-    with subprocess.Popen([PROGRAM, "24747", "--rounds", str(rounds), "--out", "slow"], stderr=subprocess.PIPE) as run:
+    with subprocess.Popen(command("24747", rounds, folder="slow"), stderr=subprocess.PIPE) as run:
         try:
             assert select.select([run.stderr], [], [], 20)[0], "it looks as if it has hung"
             assert run.stderr.readline() == b"Finding %d rounds. This can take over a minute.\n" % rounds
@@ -18,16 +18,12 @@ def check_warning_comes_first(rounds):
             run.kill()
 
 
-def check_unheard(folder, **options):
-    listed = subprocess.check_output([PROGRAM, "23", "--rounds", "2", "--out", folder], text=True, **options).split()
-    assert len(listed) == 7 and sorted(listed) == sorted(os.listdir(folder)), folder
-
-
 if __name__ == "__main__":
     for count in range(6, 1, -1):
         check_warning_comes_first(count)
 
+    # `save` checks that all the sheets are saved and listed, here with a broken pipe and then a closed stream.
     reader, writer = os.pipe()
     os.close(reader)
-    check_unheard("broken-pipe", stderr=writer)
-    check_unheard("closed", preexec_fn=lambda: os.close(2))
+    save("23", 2, stderr=writer)
+    save("23", 2, preexec_fn=lambda: os.close(2))

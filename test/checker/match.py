@@ -1,25 +1,23 @@
 """Checks every sheet of a match, without racing its losers."""
 import re
 from concurrent.futures import ProcessPoolExecutor
-from pathlib import Path
 
 from .answer_sheet import check_answer, headline
 from .pieces import check_not_smallest, check_round_mark, look_of
 from .score_sheet import check_scores
-from .sheets import read_headed, read_race, read_sheet, read_stairs
 
 
-def check_round(seed, stairs, number):
+def check_round(match, number):
     """Returns the wardrobes' looks, the winner's letter, and whether it reverses."""
     for name in ("wardrobes", "answer"):
-        title = re.search("<title>(.*)</title>", Path(f"sheets/{seed}-round-{number}-{name}.svg").read_text())[1]
+        title = re.search("<title>(.*)</title>", match.path(name, number).read_text())[1]
         assert f"round {number} " in title, title
 
-    sheet = read_sheet(seed, f"round-{number}-wardrobes")
+    sheet = match.read_sheet("wardrobes", number)
     heights = [check_round_mark(sheet, cut, number) for cut in sheet["cut"]]
     assert max(heights) - min(heights) < 0.025, "the marks differ by more than the sheet's rounding"
 
-    pieces, answer = read_race(seed, number)
+    stairs, pieces, answer = match.read_race(number)
     looks = [look_of(piece) for piece in pieces]
     assert len({cornice for cornice, _, _ in looks}) == 5, "two wardrobes in a round have the same cornice"
     [named] = (piece for piece in pieces if piece.letter == headline(answer)[0])
@@ -27,11 +25,10 @@ def check_round(seed, stairs, number):
     return looks, named.letter, check_answer(answer, stairs, pieces, named)
 
 
-def check_match(seed, rounds):
+def check_match(match):
     """Checks a match that has been saved. Returns the winners' letters, and whether each reverses."""
-    check_scores(read_headed(seed, "scores"), rounds)
-    stairs = read_stairs(seed)
+    check_scores(match.read_sheet("scores"), match.rounds)
     with ProcessPoolExecutor(4) as pool:
-        looks, letters, reverses = zip(*pool.map(check_round, [seed] * rounds, [stairs] * rounds, range(1, rounds + 1)))
-    assert len(set(sum(looks, []))) == 5 * rounds, f"a wardrobe comes back: {looks}"
+        looks, letters, reverses = zip(*pool.map(check_round, [match] * match.rounds, match.numbers()))
+    assert len(set(sum(looks, []))) == 5 * match.rounds, f"a wardrobe comes back: {looks}"
     return letters, reverses

@@ -1,5 +1,6 @@
 """Reads the saved sheets, and checks what has to hold of each whatever the race."""
 import re
+from collections import namedtuple
 from xml.etree import ElementTree
 
 from .pieces import read_pieces
@@ -10,9 +11,9 @@ from .staircase import Staircase
 SVG = "{http://www.w3.org/2000/svg}"
 
 
-def read_sheet(seed, name):
+def read_layers(file):
     """Returns each layer's strokes, once it has checked that there's nothing but strokes."""
-    root = ElementTree.parse(f"sheets/{seed}-{name}.svg").getroot()
+    root = ElementTree.parse(file).getroot()
     assert (root.get("width"), root.get("height"), root.get("viewBox")) == ("210mm", "297mm", "0 0 210 297")
     assert root[0].tag == SVG + "title"
     layers = {}
@@ -58,33 +59,49 @@ def check_rules(black, walls):
         assert rule in rules, f"the rules don't say {rule!r}: {rules}"
 
 
-def read_headed(seed, name, number=None):
-    """Reads a sheet, which may be a round's, and checks that its heading says which it is."""
-    sheet = read_sheet(seed, f"round-{number}-{name}" if number else name)
-    heading = f"NO. {seed} - " + (f"ROUND {number} - " if number else "") + f"THE {name.upper()}"
-    assert read_line(sheet["decoration-blue"], 105 + 25.5j, 95 + 3j) == heading
-    return sheet
+class Saved(namedtuple("Saved", "folder seed rounds")):
+    """The sheets of one run. A single race has None for `rounds`, and for the `number` of its round."""
 
+    def numbers(self):
+        return range(1, self.rounds + 1) if self.rounds else [None]
 
-def read_stairs(seed):
-    floor, wall_sheet = read_headed(seed, "stairs"), read_headed(seed, "walls")
-    assert "cut" not in floor
-    check_cuts_are_apart(wall_sheet)
-    walls = wall_sheet["cut"]
-    assert len(walls) == 2
-    assert all(wall + wall[:1] in floor["decoration-black"] for wall in walls), "the glue guide is wrong"
-    check_rules(floor["decoration-black"], walls)
-    stairs = Staircase(walls)
-    for flight, sign in ((stairs.lower, "START"), (stairs.upper, "FINISH")):
-        assert read_line(floor["decoration-orange"], flight.place([17])[0], 15 + 3j) == sign
-    return stairs
+    def path(self, name, number=None):
+        return self.folder / (f"{self.seed}-round-{number}-{name}.svg" if number else f"{self.seed}-{name}.svg")
 
+    def paths(self):
+        """Its files, in the order that they should be listed."""
+        races = [self.path(name, number) for number in self.numbers() for name in ("wardrobes", "answer")]
+        return [self.path("stairs"), self.path("walls"), *races] + ([self.path("scores")] if self.rounds else [])
 
-def read_race(seed, number=None):
-    """Returns the pieces and the answer, of a single race or of one round."""
-    wardrobes, answer = read_headed(seed, "wardrobes", number), read_headed(seed, "answer", number)
-    assert "cut" not in answer
-    check_cuts_are_apart(wardrobes)
-    pieces = read_pieces(wardrobes)
-    assert len(pieces) == 5
-    return pieces, answer
+    def files(self):
+        """The bytes of each file in the folder, whichever run saved it."""
+        return {path.name: path.read_bytes() for path in self.folder.iterdir()}
+
+    def read_sheet(self, name, number=None):
+        """Returns a sheet's layers, once it has checked that its heading says which sheet it is."""
+        sheet = read_layers(self.path(name, number))
+        heading = f"NO. {self.seed} - " + (f"ROUND {number} - " if number else "") + f"THE {name.upper()}"
+        assert read_line(sheet["decoration-blue"], 105 + 25.5j, 95 + 3j) == heading
+        return sheet
+
+    def read_stairs(self):
+        floor, wall_sheet = self.read_sheet("stairs"), self.read_sheet("walls")
+        assert "cut" not in floor
+        check_cuts_are_apart(wall_sheet)
+        walls = wall_sheet["cut"]
+        assert len(walls) == 2
+        assert all(wall + wall[:1] in floor["decoration-black"] for wall in walls), "the glue guide is wrong"
+        check_rules(floor["decoration-black"], walls)
+        stairs = Staircase(walls)
+        for flight, sign in ((stairs.lower, "START"), (stairs.upper, "FINISH")):
+            assert read_line(floor["decoration-orange"], flight.place([17])[0], 15 + 3j) == sign
+        return stairs
+
+    def read_race(self, number=None):
+        """Returns the stairs, the pieces and the answer, of a single race or of one round."""
+        wardrobes, answer = self.read_sheet("wardrobes", number), self.read_sheet("answer", number)
+        assert "cut" not in answer
+        check_cuts_are_apart(wardrobes)
+        pieces = read_pieces(wardrobes)
+        assert len(pieces) == 5
+        return self.read_stairs(), pieces, answer
