@@ -10,17 +10,16 @@ from concurrent.futures import ProcessPoolExecutor
 from pathlib import Path
 
 sys.path.insert(0, str(Path(__file__).resolve().parent.parent / "test"))
-from checker.answer_sheet import check_answer, headline
+from checker.answer_sheet import check_answer
 from checker.pieces import check_not_smallest
 from checker.program import save
 
 
 def reverses(seed):
     try:
-        stairs, pieces, answer = save(str(seed)).read_race()
-        [named] = (piece for piece in pieces if piece.letter == headline(answer)[0])
-        check_not_smallest(pieces, named)
-        return check_answer(answer, stairs, pieces, named)
+        race = save(str(seed)).read_race()
+        check_not_smallest(race)
+        return check_answer(race)
     except Exception as error:
         raise AssertionError(f"seed {seed}: {error}") from error
 

@@ -30,8 +30,8 @@ if __name__ == "__main__":
             repeats += [a == b for a, b in zip(letters, letters[1:])]
             if i % 3 == 0:
                 race = match.read_race(2 + i % 5)
-                check_race(*race)
-                check_losers(*race)
+                check_race(race)
+                check_losers(race)
 
     print(f"seeds 0 to 29 usually take {statistics.median(seconds[:30]):.1f} s, and at worst {max(seconds[:30]):.1f} s")
     print(f"{sum(reversing)} of {len(reversing)} winners reverse")

@@ -2,7 +2,8 @@
 """Reads the blame for losers whose open drawers look innocent where they wedge. All but the last are at fault."""
 from concurrent.futures import ProcessPoolExecutor
 
-from checker.answer_sheet import LOSERS_CORNERS, burst_centers, check_answer, headline, losers_panel, parts_at, read_blame
+from checker.answer_sheet import check_answer, parts_at
+from checker.panels import losers_panels
 from checker.program import save
 
 # A seed, a loser, the part that gets the blame, and whether it's near enough to a wall to have a starburst.
@@ -11,17 +12,13 @@ CASES = [("101", "B", "DRAWER", True), ("3", "C", "DRAWER", True), ("2", "E", "D
 
 
 def check_case(seed, letter, part, has_burst):
-    stairs, pieces, answer = save(seed).read_race()
-    [winner] = (piece for piece in pieces if piece.letter == headline(answer)[0])
-    check_answer(answer, stairs, pieces, winner)
+    race = save(seed).read_race()
+    check_answer(race)
 
-    losers = [piece for piece in pieces if piece is not winner]
-    [(piece, corner)] = (each for each in zip(losers, LOSERS_CORNERS) if each[0].letter == letter)
-    blamed = read_blame(answer, corner)
-    assert blamed == part, f"seed {seed}: {letter} is blamed on its {blamed}"
-    panel = losers_panel(answer, stairs, corner)
-    pose = panel.find_portrait(piece, panel.orange[::2])
-    assert any(part in parts_at(piece, pose.local(p)) for p in burst_centers(panel)) == has_burst, f"seed {seed}"
+    [panel] = (each for each in losers_panels(race) if each.piece.letter == letter)
+    assert panel.blamed == part, f"seed {seed}: {letter} is blamed on its {panel.blamed}"
+    has_one = any(part in parts_at(panel.piece, panel.pose.local(p)) for p in panel.burst_centers)
+    assert has_one == has_burst, f"seed {seed}"
 
 
 if __name__ == "__main__":

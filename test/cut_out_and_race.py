@@ -12,7 +12,7 @@ from checker.racing import check_race
 def check_seed(seed):
     """Returns whether the winner reverses."""
     print(f"seed {seed}", flush=True)
-    return check_race(*save(seed).read_race())
+    return check_race(save(seed).read_race())
 
 
 if __name__ == "__main__":

@@ -1,21 +1,16 @@
 #!/usr/bin/env python3
 """Measures how much of each name is in the answer's drawings, on races where starbursts land on names."""
-from checker.answer_sheet import LOSERS_CORNERS, check_answer, headline, losers_panel, winners_panel
+from checker.answer_sheet import check_answer
+from checker.panels import WinnersPanel, losers_panels
 from checker.program import save
 
 
 def shares_of_names(seed, names):
     """Returns the winner's firm, and how much of each firm's name is in its drawing. It checks the captions too."""
-    stairs, pieces, answer = save(seed, firms=names).read_race()
-    [winner] = (piece for piece in pieces if piece.letter == headline(answer)[0])
-    check_answer(answer, stairs, pieces, winner)
-
-    panel = winners_panel(answer, stairs)
-    shares = {winner.firm: panel.share_of_name(winner, panel.find_portrait(winner))}
-    for piece, corner in zip((piece for piece in pieces if piece is not winner), LOSERS_CORNERS):
-        panel = losers_panel(answer, stairs, corner)
-        shares[piece.firm] = panel.share_of_name(piece, panel.find_portrait(piece, panel.orange[::2]))
-    return winner.firm, shares
+    race = save(seed, firms=names).read_race()
+    check_answer(race)
+    panels = [WinnersPanel(race), *losers_panels(race)]
+    return race.winner.firm, {panel.piece.firm: panel.share_of_name() for panel in panels}
 
 
 if __name__ == "__main__":

@@ -2,7 +2,8 @@
 """Reads named firms back from the sheets, and checks that nothing but their lettering differs from the usual ones."""
 from concurrent.futures import ProcessPoolExecutor
 
-from checker.answer_sheet import LOSERS_CORNERS, check_answer, headline
+from checker.answer_sheet import check_answer
+from checker.panels import LOSERS_CORNERS
 from checker.pieces import check_round_mark
 from checker.program import save
 from checker.shapes import corners, within
@@ -29,15 +30,13 @@ def without_names(sheet, places):
 
 def read_round(saved, number):
     """Checks a race's two sheets. Returns its firms, and all that naming them mustn't change."""
-    stairs, pieces, answer = saved.read_race(number)
-    [winner] = (piece for piece in pieces if piece.letter == headline(answer)[0])
-    check_answer(answer, stairs, pieces, winner)
+    race = saved.read_race(number)
+    check_answer(race)
 
-    sheet = saved.read_sheet("wardrobes", number)
     on_wardrobes = []
-    for cut in sheet["cut"]:
+    for cut in race.wardrobes["cut"]:
         if number:
-            check_round_mark(sheet, cut, number)
+            check_round_mark(race.wardrobes, cut, number)
         low, high = corners(cut)
         caption = complex((low + high).real / 2, high.imag + 4)
         on_wardrobes += [(caption - 31 - 2j, caption + 31 + 2j),
@@ -45,8 +44,8 @@ def read_round(saved, number):
 
     # check_answer has found each wardrobe's own strokes in its panel.
     on_answer = [(11 + 33j, 135 + 196j), (138 + 215j, 200 + 221j)] + [(c - 1, c + 61 + 74j) for c in LOSERS_CORNERS]
-    rest = without_names(sheet, on_wardrobes), without_names(answer, on_answer)
-    return [piece.firm for piece in pieces], rest
+    rest = without_names(race.wardrobes, on_wardrobes), without_names(race.answer, on_answer)
+    return [piece.firm for piece in race.pieces], rest
 
 
 def check_party(seed, rounds, names):

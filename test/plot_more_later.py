@@ -3,24 +3,23 @@
 import subprocess
 from pathlib import Path
 
-from checker.answer_sheet import headline
 from checker.match import check_match
 from checker.program import command, save
 
 
 def check_rounds_are_added():
-    race = save("11")
-    single = race.files()
-    match = save("11", 3, folder=race.folder)
+    usual = save("11")
+    single = usual.files()
+    match = save("11", 3, folder=usual.folder)
     longer, shorter = match.files(), save("11", 2).files()
     assert single.items() <= longer.items(), "the stairs or the walls differ, or another file was touched"
     assert len(longer) == 4 + 7 and len(shorter) == 7
     assert [name for name in shorter if shorter[name] != longer[name]] == ["11-scores.svg"]
 
-    def entry(_stairs, pieces, answer):
-        return [(piece.letter, piece.firm, piece.outline) for piece in pieces], headline(answer)
+    def entry(race):
+        return [(piece.letter, piece.firm, piece.outline) for piece in race.pieces], race.winner.letter
 
-    assert entry(*match.read_race(1)) == entry(*race.read_race()), "round 1 isn't the usual race"
+    assert entry(match.read_race(1)) == entry(usual.read_race()), "round 1 isn't the usual race"
 
 
 def check_one_round():

@@ -8,7 +8,7 @@ from checker.racing import check_losers
 
 def check_seed(seed):
     print(f"seed {seed}", flush=True)
-    check_losers(*save(seed).read_race())
+    check_losers(save(seed).read_race())
 
 
 if __name__ == "__main__":

@@ -8,5 +8,5 @@ if __name__ == "__main__":
     match = save("23", 2)
     check_match(match)
     race = match.read_race(2)
-    check_race(*race)
-    check_losers(*race)
+    check_race(race)
+    check_losers(race)

@@ -7,4 +7,4 @@ from checker.program import save
 from checker.racing import check_race
 
 if __name__ == "__main__":
-    assert check_race(*save("4").read_race()), "pick a seed of this kind again"
+    assert check_race(save("4").read_race()), "pick a seed of this kind again"

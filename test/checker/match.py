@@ -2,7 +2,7 @@
 import re
 from concurrent.futures import ProcessPoolExecutor
 
-from .answer_sheet import check_answer, headline
+from .answer_sheet import check_answer
 from .pieces import check_not_smallest, check_round_mark, look_of
 from .score_sheet import check_scores
 
@@ -13,16 +13,14 @@ def check_round(match, number):
         title = re.search("<title>(.*)</title>", match.path(name, number).read_text())[1]
         assert f"round {number} " in title, title
 
-    sheet = match.read_sheet("wardrobes", number)
-    heights = [check_round_mark(sheet, cut, number) for cut in sheet["cut"]]
+    race = match.read_race(number)
+    heights = [check_round_mark(race.wardrobes, cut, number) for cut in race.wardrobes["cut"]]
     assert max(heights) - min(heights) < 0.025, "the marks differ by more than the sheet's rounding"
 
-    stairs, pieces, answer = match.read_race(number)
-    looks = [look_of(piece) for piece in pieces]
+    looks = [look_of(piece) for piece in race.pieces]
     assert len({cornice for cornice, _, _ in looks}) == 5, "two wardrobes in a round have the same cornice"
-    [named] = (piece for piece in pieces if piece.letter == headline(answer)[0])
-    check_not_smallest(pieces, named)
-    return looks, named.letter, check_answer(answer, stairs, pieces, named)
+    check_not_smallest(race)
+    return looks, race.winner.letter, check_answer(race)
 
 
 def check_match(match):

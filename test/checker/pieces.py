@@ -52,12 +52,12 @@ def size_of(piece):
     return Size(area(cut), height(cut), height(cut) * width(cut), area(rubber_band(cut)))
 
 
-def check_not_smallest(pieces, winner):
+def check_not_smallest(race):
     """One and the same loser is smaller in all four ways, by the margins in NOTES.md."""
-    big, sizes = size_of(winner), [size_of(piece) for piece in pieces]
+    big, sizes = size_of(race.winner), [size_of(piece) for piece in race.losers]
     assert any(small.paper <= 0.95 * big.paper and small.height <= big.height - 6
                and small.box <= 0.97 * big.box and small.band <= 0.97 * big.band
-               for small in sizes), f"no loser is plainly smaller than {winner.letter}: {sizes}"
+               for small in sizes), f"no loser is plainly smaller than {race.winner.letter}: {sizes}"
 
 
 def look_of(piece):

@@ -59,6 +59,18 @@ def check_rules(black, walls):
         assert rule in rules, f"the rules don't say {rule!r}: {rules}"
 
 
+class Race:
+    """A race's two sheets, and its stairs. `winner` is the piece that the answer names, which check_race puts to the test."""
+
+    def __init__(self, stairs, wardrobes, answer):
+        self.stairs, self.wardrobes, self.answer = stairs, wardrobes, answer
+        self.pieces = read_pieces(wardrobes)
+        assert len(self.pieces) == 5
+        headline = read_line(answer["decoration-black"], 169 + 208j, 32 + 4j)
+        [self.winner] = (piece for piece in self.pieces if headline == f"{piece.letter} WENT UP!")
+        self.losers = [piece for piece in self.pieces if piece is not self.winner]
+
+
 class Saved(namedtuple("Saved", "folder seed rounds")):
     """The sheets of one run. A single race has None for `rounds`, and for the `number` of its round."""
 
@@ -98,10 +110,8 @@ class Saved(namedtuple("Saved", "folder seed rounds")):
         return stairs
 
     def read_race(self, number=None):
-        """Returns the stairs, the pieces and the answer, of a single race or of one round."""
+        """Reads a single race, or one round."""
         wardrobes, answer = self.read_sheet("wardrobes", number), self.read_sheet("answer", number)
         assert "cut" not in answer
         check_cuts_are_apart(wardrobes)
-        pieces = read_pieces(wardrobes)
-        assert len(pieces) == 5
-        return self.read_stairs(), pieces, answer
+        return Race(self.read_stairs(), wardrobes, answer)
