@@ -1,9 +1,8 @@
 // The answer sheet, which traces each attempt as a fan of outlines.
 import math { tau }
 import ./art { Art }
-import ./clearance { Field }
-import ./geometry { Point, Polygon, Pose, direction, point, rectangle, subdivided }
-import ./jam
+import ./blame { Blame }
+import ./geometry { Point, Polygon, Pose, direction, point, rectangle }
 import ./lettering
 import ./lineup { Entrant }
 import ./pages
@@ -12,17 +11,23 @@ import ./route { Route }
 import ./sheet { Pen, Sheet }
 import ./stairs { Stairs }
 import ./stairs_art
-import ./wardrobe { Style, Wardrobe }
 import ./wardrobe_art
 
-pub fn sheet(seed: Int, stairs: Stairs, entrants: [Entrant], round: Round? = none) -> Sheet {
+// `blames` has one for each loser, in the order of their letters.
+pub fn sheet(
+  seed: Int,
+  stairs: Stairs,
+  entrants: [Entrant],
+  blames: [Blame],
+  round: Round? = none,
+) -> Sheet {
   name = pages.in_round("the answer", round)
   var page = Sheet("It Went Up Somehow, no. {seed}: {name}"), losers_drawn = 0
   for entrant in entrants {
     if entrant.is_winner {
       draw_winner(edit page, stairs, entrant)
     } else {
-      draw_loser(edit page, stairs, entrant, losers_drawn)
+      draw_loser(edit page, stairs, entrant, blames[losers_drawn], losers_drawn)
       losers_drawn += 1
     }
   }
@@ -79,8 +84,12 @@ fn draw_winner(edit page: Sheet, stairs: Stairs, entrant: Entrant) {
   }
 }
 
+// The winner's route starts and ends outside its panel, whose frame is just beyond the stairs. So
+// its fan stops this far from each open end, which is about half a winner's height.
+const fan_inset = 42.0
+
 fn is_on_stairs(stairs: Stairs, pose: Pose) -> Bool {
-  stairs.lower.forward_of(pose.at) > 42.0 and stairs.upper.forward_of(pose.at) > 42.0
+  stairs.lower.forward_of(pose.at) > fan_inset and stairs.upper.forward_of(pose.at) > fan_inset
 }
 
 // How to do it, in the colors of the drawing.
@@ -113,13 +122,15 @@ const loser_places: List<(F64, F64, Text)> = [
   (75.0, 200.0, "Bonk!"),
 ]
 
-fn draw_loser(edit page: Sheet, stairs: Stairs, entrant: Entrant, place: Int) {
+// How far a starburst's points reach, at the wardrobe's full size.
+const burst_radius = 13.0
+
+fn draw_loser(edit page: Sheet, stairs: Stairs, entrant: Entrant, blame: Blame, place: Int) {
   (left, top, noise) = loser_places[place]
   Attempt { wardrobe, route: way } = entrant.attempt
   outline = wardrobe.outline()
   stuck = outline.placed(way.end())
-  Blame { part, contacts } = blame(stairs, entrant.attempt)
-  bursts = contacts.map(at => starburst(at, 13.0))
+  bursts = blame.contacts.map(at => starburst(at, burst_radius))
 
   focus = geometry.Bounds.of(stuck.corners + bursts.flat_map(burst => burst.corners)).center()
     - stairs.lower.ahead * 5.0
@@ -130,8 +141,8 @@ fn draw_loser(edit page: Sheet, stairs: Stairs, entrant: Entrant, place: Int) {
   panel.draw(edit page, :black, portrait(entrant, way.end(), bursts))
 
   var flashes = Art {}
-  for at in contacts {
-    for radius in [13.0, 6.5] { flashes.outline(starburst(at, radius)) }
+  for at in blame.contacts {
+    for radius in [burst_radius, burst_radius / 2.0] { flashes.outline(starburst(at, radius)) }
   }
 
   panel.draw(edit page, :orange, flashes)
@@ -141,7 +152,7 @@ fn draw_loser(edit page: Sheet, stairs: Stairs, entrant: Entrant, place: Int) {
   )
   page.draw(
     :orange,
-    lettering.text("{noise} It's the {part.name}.", point(left + 30.0, top + 77.5), 2.5),
+    lettering.text("{noise} It's the {blame.part.name}.", point(left + 30.0, top + 77.5), 2.5),
   )
 }
 
@@ -181,12 +192,6 @@ fn portrait(entrant: Entrant, pose: Pose, bursts: [Polygon]) -> Art {
   behind_all(art.placed(pose), bursts)
 }
 
-// The point of a wardrobe, or of its drawer, that's nearest to a wall.
-fn contact(stuck: Polygon, wall: Polygon) -> Point {
-  subdivided(stuck.closed(), 0.5).min_by(p => wall.distance_to_edge(p))
-    else panic("an outline is empty")
-}
-
 fn starburst(center: Point, radius: F64) -> Polygon {
   reaches = [
     1.0, 0.45, 0.8, 0.5, 1.05, 0.4, 0.85, 0.5, 0.95, 0.42, 0.75, 0.48, 1.1, 0.45, 0.8, 0.5, 0.9,
@@ -198,55 +203,4 @@ fn starburst(center: Point, radius: F64) -> Polygon {
       i => center + direction(tau * F64(i) / F64(reaches.size)) * (radius * reaches[i]),
     ),
   }
-}
-
-// The part that a loser is said to be caught by, and the place of each wall's starburst.
-data Blame { part: Part, contacts: List<Point> }
-
-// It's a part that touches, unless the loser would go up with its drawer shut.
-fn blame(stairs: Stairs, loser: Attempt) -> Blame {
-  // A loser that would easily go up with its drawer shut is never blamed on another part.
-  claim if result.part != :drawer and loser.wardrobe.style.pull is not none {
-    shut = Wardrobe { ..loser.wardrobe, style: Style { ..loser.wardrobe.style, pull: none } }
-    jam.has_no_easy_way(stairs, Field(stairs.walls), shut.outline())
-  }
-
-  // A wardrobe whose drawers are shut is never said to be caught by one.
-  claim if result.part == :drawer { loser.wardrobe.style.pull is not none }
-
-  (wardrobe, end) = (loser.wardrobe, loser.route.end())
-  stuck = wardrobe.outline().placed(end)
-  contacts = stairs.walls.map(wall => contact(stuck, wall))
-  caught = contacts.map(at => part_at(wardrobe, (at - end.at).rotate(direction(-end.angle))))
-  part = caught.min_by(each => Int(each)) else panic("the stairs have no walls")
-  if part != :drawer
-      and wardrobe.open_drawer() is some(drawer)
-      and not jam.is_too_tight(stairs, Field(stairs.walls), wardrobe.shut().outline()) {
-    placed = drawer.placed(end)
-    return Blame {
-      part: :drawer,
-      contacts: stairs.walls.map(wall => {
-        contact(if wall.gap_to(placed) < route.touching { placed } else { stuck }, wall)
-      }),
-    }
-  }
-
-  Blame { part, contacts }
-}
-
-// Of two parts that touch, the earlier in this list gets the blame.
-type Part = drawer | cornice | feet | front | back
-
-// The part that a point of the outline belongs to.
-fn part_at(wardrobe: Wardrobe, p: Point) -> Part {
-  // A wardrobe whose drawers are shut is never said to be caught by one.
-  claim if result == :drawer { wardrobe.style.pull is not none }
-
-  // A cornice's underside is level with the top of the body, and p has been rounded.
-  rounding = 1e-6
-  if p.y <= wardrobe.body_top() + rounding { return :cornice }
-  if p.y >= wardrobe.body_bottom() - rounding { return :feet }
-  if p.x < 0.0 { return :back }
-  is_open = wardrobe.style.pull is not none
-  if is_open and p.x > wardrobe.front_at(p.y).x + 1.0 { :drawer } else { :front }
 }

@@ -2,6 +2,7 @@
 import cli
 import io
 import ./answer
+import ./blame
 import ./lineup
 import ./own_firms { OwnFirms }
 import ./pages
@@ -46,10 +47,12 @@ fn sheets_for(seed: Seed, rounds: Round?, own: OwnFirms) -> List<(Text, Sheet)> 
 
 fn race_sheets(seed: Seed, race: Race, round: Round?, own: OwnFirms) -> List<(Text, Sheet)> {
   entrants = lineup.renamed(lineup.for_race(seed, race, round), own)
+  losers = entrants.filter(entrant => not entrant.is_winner)
+  blames = losers.map(loser => blame.for_loser(race.stairs, loser.attempt))
   prefix = if round is some(number) { "round-{number}-" } else { "" }
   [
     ("{prefix}wardrobes", pages.wardrobes(seed, entrants, round)),
-    ("{prefix}answer", answer.sheet(seed, race.stairs, entrants, round)),
+    ("{prefix}answer", answer.sheet(seed, race.stairs, entrants, blames, round)),
   ]
 }
 
