@@ -8,6 +8,7 @@ import ./own_firms { OwnFirms }
 import ./pages
 import ./race { Race, Round }
 import ./scores
+import ./search
 import ./sheet { Sheet }
 
 // Saves plotter sheets for a race to slide paper wardrobes around a stair turn.
@@ -29,7 +30,7 @@ claim before sheets_for(_, rounds, _) { (rounds else 1) == 1 or io.print_error c
 
 // It can't reach a clock, a file or fresh randomness, so a seed always gives the same sheets.
 fn sheets_for(seed: Seed, rounds: Round?, own: OwnFirms) -> List<(Text, Sheet)> uses nothing {
-  races = race.rounds(seed, rounds else 1)
+  races = search.rounds(seed, rounds else 1)
   stairs = races[0].stairs
   var sheets: List<(Text, Sheet)> = [
     ("stairs", pages.floor(seed, stairs)),

@@ -1,4 +1,5 @@
 import random
+import ./casting
 import ./geometry
 import ./race { Attempt }
 import ./route { Route }
@@ -29,7 +30,8 @@ fn path_bounds(svg: Str, ending: Str) -> List<geometry.Bounds> {
 test "the largest wardrobes that a race can have stay on the page, and apart" {
   var rng = random.new(1)
   style = Style { ..Style.random(edit rng, each(Cornice.all)), width: 37.0, pull: 20.0 }
-  excess = Wardrobe { style, height: most_height }.outline().bounds().extent().x - race.most_width
+  excess =
+    Wardrobe { style, height: most_height }.outline().bounds().extent().x - casting.most_width
   wardrobe = Wardrobe { style: Style { ..style, pull: 20.0 - excess }, height: most_height }
   firm = lineup.firms.max_by(name => name.size) else panic("there are no firms")
   attempt = Attempt { wardrobe, route: Route { poses: [] } }
@@ -45,7 +47,7 @@ test "the largest wardrobes that a race can have stay on the page, and apart" {
   cuts = path_bounds(svg, "Z")
   expect cuts.size == 5
   for i, cut in cuts {
-    expect cut.extent().x.is_near(race.most_width, 0.02)
+    expect cut.extent().x.is_near(casting.most_width, 0.02)
     expect cuts[..i].all(other => cut.low.x > other.high.x + 2.0 or cut.low.y > other.high.y + 2.0)
   }
 }

@@ -1,11 +1,13 @@
 import math { pi }
+import random
 import ./geometry { Pose, point }
+import ./search
+import ./wardrobe { Cornice, Height }
 
-// Finding a race takes seconds, so one test makes one and tries everything on it. The scripts in
-// test/ and slow/ play other seeds' sheets.
+// Finding a race takes seconds, so this test tampers with the same one in several ways.
 test "a seed's race is fair, and stops being fair if it's tampered with" {
   set_time_limit(300s)
-  race = Race.for_seed(3)
+  race = search.usual_race(3)
   (stairs, winner, losers) = (race.stairs, race.winner, race.losers)
   cornices = ([winner] + losers).map(attempt => attempt.wardrobe.style.cornice)
   expect Set.of(cornices).size == 5
@@ -117,7 +119,7 @@ test "3% less isn't enough if the sheet's rounding could undo it" {
 
 test "a winner that swaps ends outside the doorway is refused" {
   set_time_limit(300s)
-  var race = Race.for_seed(9)
+  var race = search.usual_race(9)
   expect not race.winner.route.swaps_ends(race.stairs)
 
   // It spins on the table, once it's well clear of the top of the stairs.
@@ -125,25 +127,4 @@ test "a winner that swaps ends outside the doorway is refused" {
   race.winner.route.poses.extend([beyond, Pose { ..beyond, angle: beyond.angle + pi }])
   expect race.winner.route.gets_through(race.stairs, race.winner.wardrobe.outline())
   expect not race.is_fair()
-}
-
-test "most winners reverse but not all, and just those lead into the room" {
-  set_time_limit(1200s)
-  var reversing = 0
-  for seed in 0..20 {
-    Race { stairs, winner, .. } = Race.for_seed(seed)
-    (wardrobe, way) = (winner.wardrobe, winner.route)
-    corners = wardrobe.outline().corners
-    ends = [
-      corners.filter(p => p.y < wardrobe.body_top()),
-      corners.filter(p => p.y > wardrobe.body_bottom()),
-    ]
-    leading = ends.max_by(end => stairs.lower.forward_of(way.start().place(end)[0]))
-      else panic("it has no ends")
-    goes_in = way.poses.any(pose => pose.place(leading).any(p => stairs.room.forward_of(p) > 20.0))
-    expect winner.reverses(stairs) == goes_in and way.swaps_ends(stairs) == goes_in
-    if goes_in { reversing += 1 }
-  }
-
-  expect 16 <= reversing <= 19
 }

@@ -1,40 +1,16 @@
-// The rounds of a match. After the first, the stairs are glued down, so this search can't drop an
-// awkward staircase as a single race's does. It keeps what it has found, and looks for the rest.
-part of race
-
-pub const most_rounds = 6
-pub type Round = Int where 1 <= it <= most_rounds
-
-// The winner is number 0, and the losers follow.
-spec fn Race.style(self, number: Int) -> Style {
-  if 1 <= number <= @losers.size {
-    @losers[number - 1].wardrobe.style
-  } else {
-    @winner.wardrobe.style
-  }
-}
-
-// The next three are rule 9 of NOTES.md. They don't use Look, so that weakening it breaks a proof.
-spec fn differ(one: Style, other: Style) -> Bool {
-  one.cornice != other.cornice or one.front != other.front or one.feet != other.feet
-}
-
-pub spec fn Race.has_no_twins(self) -> Bool {
-  every i in 0..=@losers.size {
-    every j in 0..i { differ(@style(i), @style(j)) }
-  }
-}
-
-pub spec fn Race.repeats_nothing_of(self, other: Race) -> Bool {
-  every i in 0..=@losers.size {
-    every j in 0..=other.losers.size { differ(@style(i), other.style(j)) }
-  }
-}
+// Finds a seed's races. It draws stairs and wardrobes at random until they pass race.stet's checks.
+import parallel
+import random { Rng }
+import ./casting { Brief, cast, find_loser, find_winner, tallest_runt }
+import ./clearance { Field }
+import ./race { Attempt, Race, Round, most_rounds }
+import ./stairs { Stairs }
+import ./wardrobe { Cornice, Look, Style, Wardrobe }
 
 // A seed's first rounds, in order.
 pub fn rounds(seed: Int, count: Round) -> List<Race> {
-  claim result.size == count and identical(result[0], Race.for_seed(seed))
-  claim every race in result { identical(race.stairs, Race.for_seed(seed).stairs) }
+  claim result.size == count and identical(result[0], usual_race(seed))
+  claim every race in result { identical(race.stairs, usual_race(seed).stairs) }
   claim every race in result {
     race.is_fair()
       and race.winner_goes_up()
@@ -52,7 +28,7 @@ pub fn rounds(seed: Int, count: Round) -> List<Race> {
     every i, race in shorter { identical(result[i], race) }
   }
 
-  if count == 1 { return [Race.for_seed(seed)] }
+  if count == 1 { return [usual_race(seed)] }
   earlier = rounds(seed, count - 1)
 
   // The streams up to most_rounds deal the letters.
@@ -60,30 +36,52 @@ pub fn rounds(seed: Int, count: Round) -> List<Race> {
   earlier + [rematch(edit rng, earlier[0].stairs, earlier)]
 }
 
-fn Race.is_new(self, earlier: [Race]) -> Bool {
-  claim if result {
-    @has_no_twins() and every race in earlier { @repeats_nothing_of(race) }
+// A seed's single race, which is also the first round of its matches.
+pub fn usual_race(seed: Int) -> Race {
+  claim result.is_fair()
+  claim result.winner_goes_up()
+  claim result.four_others_stick()
+  claim result.winner_is_not_smallest()
+  claim result.has_no_twins()
+  claim if result.winner.route.swaps_ends(result.stairs) {
+    result.winner.route.reverses(result.stairs, result.winner.wardrobe.outline())
   }
 
-  looks = @looks()
-  every i, look in looks {
-    not looks[..i].has(look) and earlier.all(race => not race.looks().has(look))
+  var rng = random.new(seed)
+  loop {
+    if propose(edit rng) is some(race) and race.is_fair() and race.looks_all_differ() {
+      return race
+    }
   }
 }
 
-fn Race.looks(self) -> List<Look> {
-  claim result.size == @losers.size + 1
-  claim every i, look in result { look == @style(i).look() }
+// This gives up on a staircase that has no race, or whose race is hard to find.
+fn propose(edit rng: Rng) -> Race? {
+  stairs = Stairs.random(edit rng)
+  field = Field(stairs.walls)
+  cornices = rng.sample(Cornice.all, 5)
+  winner = try find_winner(edit rng, stairs, field, Brief { cornice: cornices[4] })
+  roles = cast(edit rng)
+  losers_seed = rng.next()
+  losers = parallel.filled_by(roles.size, i => {
+    var own_rng = random.stream(losers_seed, i)
+    brief = Brief { cornice: cornices[i] }
+    find_loser(edit own_rng, stairs, field, brief, roles[i], winner.wardrobe)
+  })
 
-  ([@winner] + @losers).map(attempt => attempt.wardrobe.style.look())
+  if losers.any(loser => loser is none) { return none }
+  Race { stairs, winner, losers: losers.filter_map(loser => loser) }
 }
 
 // How many searches for winners can be choosy. Stairs that outlast them pass so few wardrobes that
 // the search turns to the builds that are known to fit, and takes any way up.
 const patience = 8
 
+// A later round. By now the stairs are glued down, so it can't drop an awkward staircase as
+// `propose` does. It keeps the wardrobes that it has found, and looks for the rest.
 fn rematch(edit rng: Rng, stairs: Stairs, earlier: [Race]) -> Race {
-  claim identical(result.stairs, stairs) and result.is_fair() and result.is_new(earlier)
+  claim identical(result.stairs, stairs) and result.is_fair()
+  claim result.looks_all_differ() and result.is_new(earlier)
 
   field = Field(stairs.walls)
   used = earlier.flat_map(race => race.looks())
@@ -100,7 +98,7 @@ fn rematch(edit rng: Rng, stairs: Stairs, earlier: [Race]) -> Race {
       losers =
         find_losers(edit rng, stairs, field, used, runts_of(earlier), winner.wardrobe) else continue
       race = Race { stairs, winner, losers }
-      if race.is_fair() and race.is_new(earlier) { return race }
+      if race.is_fair() and race.looks_all_differ() and race.is_new(earlier) { return race }
     }
   }
 }
