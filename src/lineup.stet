@@ -1,7 +1,7 @@
 // The wardrobes as the players meet them: shuffled, lettered and hired out to rival firms.
-import random
 import ./own_firms { OwnFirms, read_alike }
 import ./race { Attempt, Race, Round }
+import ./streams
 
 pub data Entrant {
   letter: Text,
@@ -61,7 +61,7 @@ pub fn for_race(seed: Int, race: Race, round: Round? = none) -> List<Entrant> {
   // Winners and losers are marked alike.
   claim every entrant in result { entrant.round == round }
 
-  var rng = random.stream(seed, round else 1)
+  var rng = streams.for_deal(seed, round else 1)
   hired = rng.sample(firms, 5)
   var order = [0, 1, 2, 3, 4]
   rng.shuffle(edit order)

@@ -1,3 +1,4 @@
+import random
 import ./lettering
 import ./geometry { point }
 import ./own_firms

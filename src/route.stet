@@ -135,7 +135,7 @@ pub fn Route.wedges(self, stairs: Stairs, outline: Polygon) -> Bool {
 // How far a wardrobe has come along both flights, and how far its ends have swung around.
 fn progress(stairs: Stairs, pose: Pose, radius: F64) -> F64 {
   swing = direction(pose.angle).dot(stairs.lower.ahead).abs() * radius
-  stairs.lower.forward_of(pose.at) - stairs.upper.forward_of(pose.at) + swing
+  stairs.climb(pose.at) + swing
 }
 
 const grid_turns = 240

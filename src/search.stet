@@ -1,10 +1,10 @@
 // Finds a seed's races. It draws stairs and wardrobes at random until they pass race.stet's checks.
-import parallel
 import random { Rng }
 import ./casting { Brief, cast, find_loser, find_winner, tallest_runt }
 import ./clearance { Field }
-import ./race { Attempt, Race, Round, most_rounds }
+import ./race { Attempt, Race, Round }
 import ./stairs { Stairs }
+import ./streams
 import ./wardrobe { Cornice, Look, Style, Wardrobe }
 
 // A seed's first rounds, in order.
@@ -30,9 +30,7 @@ pub fn rounds(seed: Int, count: Round) -> List<Race> {
 
   if count == 1 { return [usual_race(seed)] }
   earlier = rounds(seed, count - 1)
-
-  // The streams up to most_rounds deal the letters.
-  var rng = random.stream(seed, most_rounds + count)
+  var rng = streams.for_search(seed, count)
   earlier + [rematch(edit rng, earlier[0].stairs, earlier)]
 }
 
@@ -47,7 +45,7 @@ pub fn usual_race(seed: Int) -> Race {
     result.winner.route.reverses(result.stairs, result.winner.wardrobe.outline())
   }
 
-  var rng = random.new(seed)
+  var rng = streams.for_search(seed, 1)
   loop {
     if propose(edit rng) is some(race) and race.is_fair() and race.looks_all_differ() {
       return race
@@ -62,9 +60,7 @@ fn propose(edit rng: Rng) -> Race? {
   cornices = rng.sample(Cornice.all, 5)
   winner = try find_winner(edit rng, stairs, field, Brief { cornice: cornices[4] })
   roles = cast(edit rng)
-  losers_seed = rng.next()
-  losers = parallel.filled_by(roles.size, i => {
-    var own_rng = random.stream(losers_seed, i)
+  losers = streams.side_by_side(edit rng, roles.size, (edit own_rng, i) => {
     brief = Brief { cornice: cornices[i] }
     find_loser(edit own_rng, stairs, field, brief, roles[i], winner.wardrobe)
   })
@@ -120,9 +116,7 @@ fn find_winners(
   models: List<Style>,
 ) -> List<Attempt> {
   cornices = rng.sample(Cornice.all, searches_at_once)
-  searches_seed = rng.next()
-  found = parallel.filled_by(cornices.size, i => {
-    var own_rng = random.stream(searches_seed, i)
+  found = streams.side_by_side(edit rng, cornices.size, (edit own_rng, i) => {
     find_winner(edit own_rng, stairs, field, Brief { cornice: cornices[i], unlike: used, models })
   })
 
@@ -150,10 +144,7 @@ fn find_losers(
 
     cornices = rng.sample(spare, searches_at_once)
     roles = List.filled_by(cornices.size, i => unfilled[i % unfilled.size])
-    searches_seed = rng.next()
-    found = parallel.filled_by(cornices.size, i => {
-      var own_rng = random.stream(searches_seed, i)
-
+    found = streams.side_by_side(edit rng, cornices.size, (edit own_rng, i) => {
       // On some stairs few runts wedge, so one that's missing is modeled on those that have.
       models = if pass > 0 and roles[i] == :runt { runts } else { [] }
       brief = Brief { cornice: cornices[i], unlike: used, models }

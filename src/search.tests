@@ -66,5 +66,5 @@ test "awkward stairs that have passed one wardrobe give more winners, with other
     }
   }
 
-  expect used.size >= most_rounds
+  expect used.size >= race.most_rounds
 }
