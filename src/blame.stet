@@ -18,7 +18,7 @@ pub fn for_loser(stairs: Stairs, loser: Attempt) -> Blame {
   // A loser that would easily go up with its drawer shut is never blamed on another part.
   claim if result.part != :drawer and loser.wardrobe.style.pull is not none {
     shut = Wardrobe { ..loser.wardrobe, style: Style { ..loser.wardrobe.style, pull: none } }
-    jam.has_no_easy_way(stairs, Field(stairs.walls), shut.outline())
+    jam.no_way_if_cut_big(stairs, Field(stairs.walls), shut.outline())
   }
 
   // A wardrobe whose drawers are shut is never said to be caught by one.
@@ -38,7 +38,7 @@ fn part_at_fault(stairs: Stairs, loser: Attempt) -> Part {
 
 fn shutting_may_help(stairs: Stairs, wardrobe: Wardrobe) -> Bool {
   wardrobe.style.pull is not none
-    and not jam.is_too_tight(stairs, Field(stairs.walls), wardrobe.shut().outline())
+    and not jam.jams_if_cut_big(stairs, Field(stairs.walls), wardrobe.shut().outline())
 }
 
 fn part_nearest_to(loser: Attempt, wall: Polygon) -> Part {

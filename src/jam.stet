@@ -1,9 +1,15 @@
 // Shows that a wardrobe can't get through, or past a given place, however it's wiggled.
 //
-// Each cell of the search stands for a whole box of poses, and the boxes leave no pose out. A cell
-// is closed only if the wardrobe, less whatever is trimmed off it, hits a wall in every pose of its
-// box. Any real way through would pass from open cell to open cell, so if the search finds none,
-// there is none.
+// There are three searches, each for one face of the wardrobe and one way to cut it out. Each
+// `jams_if_` function has a `no_way_if_` spec function, which says what it has shown.
+//
+//   cut_small     1.5 mm trimmed off all round   Is it a loser?
+//   cut_on_line   as it's drawn                  Does a loser stop where the answer says?
+//   cut_big       1.5 mm added all round         Would a loser still be tight with its drawer shut?
+//
+// Each cell of a search stands for a whole box of poses, and the boxes leave no pose out. A cell is
+// closed only if the wardrobe, as it's cut, hits a wall in every pose of its box. Any real way
+// through would pass from open cell to open cell, so if the search finds none, there is none.
 import math { tau }
 import ./clearance { Cluster, Field, clustered, field_error, inscribed_discs, margin }
 import ./geometry { Point, Polygon, Pose, point }
@@ -19,56 +25,63 @@ const most_splits = 3
 // The wardrobe's origin has to cross each flight this far from its open end, at whatever angle.
 const gate = 30.0
 
-// Whether the wardrobe is certain to jam, face up and face down and whichever end goes first.
+// Whether the wardrobe is certain to jam on both faces, even if it's cut too small.
 pub fn always_jams(stairs: Stairs, field: Field, outline: Polygon) -> Bool {
   // The origin has to be a part that can't be trimmed off, so that it stays between the walls.
   require outline.depth(point(0.0, 0.0)) > margin
 
-  claim if result { is_shut_in(stairs, field, outline) }
-  claim if result { is_shut_in(stairs, field, outline.flipped()) }
+  claim if result { no_way_if_cut_small(stairs, field, outline) }
+  claim if result { no_way_if_cut_small(stairs, field, outline.flipped()) }
 
-  jams_this_side_up(stairs, field, outline) and jams_this_side_up(stairs, field, outline.flipped())
+  jams_if_cut_small(stairs, field, outline) and jams_if_cut_small(stairs, field, outline.flipped())
+}
+
+// Whether the wardrobe, cut too small and with this side up, is certain not to get through,
+// whichever end goes first.
+fn jams_if_cut_small(stairs: Stairs, field: Field, outline: Polygon) -> Bool {
+  claim if result { no_way_if_cut_small(stairs, field, outline) }
+
+  maze.explore(Boxes(stairs, field, outline, trim: margin), cells_on_gate(stairs)).goal is none
 }
 
 // With 1.5 mm trimmed off, no walk through open boxes leads from the lower gate to the upper one.
-pub spec fn is_shut_in(stairs: Stairs, field: Field, outline: Polygon) -> Bool {
+pub spec fn no_way_if_cut_small(stairs: Stairs, field: Field, outline: Polygon) -> Bool {
   maze.has_no_way_through(Boxes(stairs, field, outline, trim: 1.5), cells_on_gate(stairs))
-}
-
-fn jams_this_side_up(stairs: Stairs, field: Field, outline: Polygon) -> Bool {
-  claim if result { is_shut_in(stairs, field, outline) }
-
-  maze.explore(Boxes(stairs, field, outline), cells_on_gate(stairs)).goal is none
 }
 
 // Whether the wardrobe, cut on its line and with this side up, is certain not to get its origin
 // beyond `climb`, whichever end goes first.
-pub fn never_passes(stairs: Stairs, field: Field, outline: Polygon, climb: F64) -> Bool {
+pub fn jams_if_cut_on_line(stairs: Stairs, field: Field, outline: Polygon, climb: F64) -> Bool {
   require outline.depth(point(0.0, 0.0)) > 0.0
 
-  claim if result { is_kept_below(stairs, field, outline, climb) }
+  claim if result { no_way_if_cut_on_line(stairs, field, outline, climb) }
 
   boxes = Boxes(stairs, field, outline, trim: 0.0, finish: climb)
   maze.explore(boxes, cells_on_gate(stairs)).goal is none
 }
 
 // With nothing trimmed off, no walk through open boxes leads from the lower gate to beyond `climb`.
-pub spec fn is_kept_below(stairs: Stairs, field: Field, outline: Polygon, climb: F64) -> Bool {
+pub spec fn no_way_if_cut_on_line(
+  stairs: Stairs,
+  field: Field,
+  outline: Polygon,
+  climb: F64,
+) -> Bool {
   boxes = Boxes(stairs, field, outline, trim: 0.0, finish: climb)
   maze.has_no_way_through(boxes, cells_on_gate(stairs))
 }
 
-// Whether the wardrobe, with this side up, is certain not to get through with the margin to spare.
+// Whether the wardrobe, cut too big and with this side up, is certain not to get through.
 // The boxes are coarse, so one with as little as 0.5 mm to spare may not be ruled out.
-pub fn is_too_tight(stairs: Stairs, field: Field, outline: Polygon) -> Bool {
-  claim if result { has_no_easy_way(stairs, field, outline) }
+pub fn jams_if_cut_big(stairs: Stairs, field: Field, outline: Polygon) -> Bool {
+  claim if result { no_way_if_cut_big(stairs, field, outline) }
 
   maze.explore(Boxes(stairs, field, outline, trim: -margin), cells_on_gate(stairs)).goal is none
 }
 
 // With 1.5 mm added all round, no walk through open boxes leads from the lower gate to the upper
 // one.
-pub spec fn has_no_easy_way(stairs: Stairs, field: Field, outline: Polygon) -> Bool {
+pub spec fn no_way_if_cut_big(stairs: Stairs, field: Field, outline: Polygon) -> Bool {
   maze.has_no_way_through(Boxes(stairs, field, outline, trim: -1.5), cells_on_gate(stairs))
 }
 
@@ -85,7 +98,7 @@ fn Boxes.new(
   stairs: Stairs,
   field: Field,
   outline: Polygon,
-  trim: F64 = margin,
+  trim: F64,
   finish: F64 = F64.infinity(),
 ) -> Boxes {
   // A smaller disc might be trimmed off altogether.
@@ -112,8 +125,9 @@ Boxes is Maze {
 
 fn middle(cell: Cell) -> Point { point(F64(cell.x), F64(cell.y)) * cell_width }
 
-// Whether every pose in a box sinks more than the trim into a wall. `scale` is 1 for a whole
-// cell.
+// Whether the wardrobe, as it's cut, hits a wall in every pose of a box. Its line has to sink
+// deeper than the trim, or if that's negative, come nearer than what's added. `scale` is 1 for a
+// whole cell.
 fn Boxes.is_blocked(self, center: Pose, scale: F64, splits: Int) -> Bool {
   (reach, swing) = (scale * cell_width / 2.0, scale * tau / F64(cell_turns) / 2.0)
   excess = -@trim - field_error - @field.gap(@clusters, center, -@trim - field_error)

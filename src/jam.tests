@@ -21,8 +21,8 @@ test "a plank with 1.5 mm to spare isn't too tight, and one with none is" {
   stairs = bare_turn()
   width = each(22.0, 28.0, 35.0)
   longest = 2.0 * (50.0 * F64(2).sqrt() - width)
-  expect not is_too_tight(stairs, Field(stairs.walls), plank(width - 3.0, longest - 3.0))
-  expect is_too_tight(stairs, Field(stairs.walls), plank(width, longest))
+  expect not jams_if_cut_big(stairs, Field(stairs.walls), plank(width - 3.0, longest - 3.0))
+  expect jams_if_cut_big(stairs, Field(stairs.walls), plank(width, longest))
 }
 
 test "a plank isn't said to stop short of where it gets, or to get much farther" {
@@ -32,8 +32,8 @@ test "a plank isn't said to stop short of where it gets, or to get much farther"
   stairs.walls.push(geometry.rectangle(0.0, 60.0, 50.0 - gap, 80.0))
   field = Field(stairs.walls)
   at_neck = stairs.climb(point(29.5, 80.0 + 35.0))
-  expect not never_passes(stairs, field, plank(40.0, 70.0), at_neck - 0.1)
-  expect never_passes(stairs, field, plank(40.0, 70.0), at_neck + 15.0) == is_stopped
+  expect not jams_if_cut_on_line(stairs, field, plank(40.0, 70.0), at_neck - 0.1)
+  expect jams_if_cut_on_line(stairs, field, plank(40.0, 70.0), at_neck + 15.0) == is_stopped
 }
 
 test "a shape that only jams one side up isn't called a jam" {
@@ -49,7 +49,7 @@ test "a shape that only jams one side up isn't called a jam" {
     (-13.0, 45.0),
   ]
   flag = Polygon { corners: corners.map(((x, y)) => point(x, y)) }
-  expect jams_this_side_up(stairs, field, flag)
+  expect jams_if_cut_small(stairs, field, flag)
   expect not always_jams(stairs, field, flag) and not always_jams(stairs, field, flag.flipped())
 }
 
@@ -57,7 +57,7 @@ test "a closed box has no pose that the trimmed wardrobe fits in" {
   stairs = bare_turn()
   field = Field(stairs.walls)
   (outline, trimmed) = (plank(36.0, 80.0), plank(33.0, 77.0))
-  boxes = Boxes(stairs, field, outline)
+  boxes = Boxes(stairs, field, outline, margin)
   var rng = random.new(1), fitting = 0
   for _ in 0..4000 {
     pose = Pose {
@@ -184,7 +184,7 @@ test "the search can leave the lower gate, and stops by the top of the stairs" {
   var rng = random.new(each(0..4))
   stairs = Stairs.random(edit rng)
   field = Field(stairs.walls)
-  boxes = Boxes(stairs, field, plank(24.0, 24.0))
+  boxes = Boxes(stairs, field, plank(24.0, 24.0), margin)
   for _ in 0..200 {
     (sideways, angle) = (dice.between(edit rng, -5.0, 5.0), rng.float() * tau)
     start = cell_of(Pose { at: stairs.lower.at(gate, sideways), angle })

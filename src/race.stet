@@ -43,10 +43,10 @@ pub spec fn Race.winner_is_not_smallest(self) -> Bool {
 
 spec fn sticks(stairs: Stairs, field: Field, loser: Attempt) -> Bool {
   outline = loser.wardrobe.outline()
-  jam.is_shut_in(stairs, field, outline)
-    and jam.is_shut_in(stairs, field, outline.flipped())
+  jam.no_way_if_cut_small(stairs, field, outline)
+    and jam.no_way_if_cut_small(stairs, field, outline.flipped())
     and loser.route.ends_wedged(stairs, outline)
-    and jam.is_kept_below(stairs, field, outline, stairs.climb(loser.route.end().at) + 15.0)
+    and jam.no_way_if_cut_on_line(stairs, field, outline, stairs.climb(loser.route.end().at) + 15.0)
 }
 
 // The winner gets through, the four others jam, and one of those is smaller than the winner. The
@@ -77,10 +77,10 @@ fn loses(stairs: Stairs, field: Field, loser: Attempt) -> Bool {
 // player. This rules that out, to within about a starburst.
 pub fn goes_no_farther(stairs: Stairs, field: Field, outline: Polygon, attempt: Route) -> Bool {
   claim if result {
-    jam.is_kept_below(stairs, field, outline, stairs.climb(attempt.end().at) + 15.0)
+    jam.no_way_if_cut_on_line(stairs, field, outline, stairs.climb(attempt.end().at) + 15.0)
   }
 
-  jam.never_passes(stairs, field, outline, stairs.climb(attempt.end().at) + 15.0)
+  jam.jams_if_cut_on_line(stairs, field, outline, stairs.climb(attempt.end().at) + 15.0)
 }
 
 // Smaller by enough to see, however a player sizes it up.
