@@ -8,7 +8,7 @@ import ./lineup { Entrant }
 import ./pages
 import ./race { Attempt, Round }
 import ./route { Route }
-import ./sheet { Pen, Sheet }
+import ./sheet { Name, Pen, Sheet }
 import ./stairs { Stairs }
 import ./stairs_art
 import ./wardrobe_art
@@ -21,8 +21,7 @@ pub fn sheet(
   blames: [Blame],
   round: Round? = none,
 ) -> Sheet {
-  name = pages.in_round("the answer", round)
-  var page = Sheet("It Went Up Somehow, no. {seed}: {name}"), losers_drawn = 0
+  var page = Sheet(Name { seed, subject: "answer", round }), losers_drawn = 0
   for entrant in entrants {
     if entrant.is_winner {
       draw_winner(edit page, stairs, entrant)
@@ -32,7 +31,7 @@ pub fn sheet(
     }
   }
 
-  pages.titled(page, seed, name, "Keep this face down until someone is through.")
+  pages.titled(page, "Keep this face down until someone is through.")
 }
 
 // A framed window on the page, which shows the stairs around `focus` at a smaller scale.

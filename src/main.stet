@@ -29,32 +29,24 @@ type Seed = Int where it >= 0
 claim before sheets_for(_, rounds, _) { (rounds else 1) == 1 or io.print_error called }
 
 // It can't reach a clock, a file or fresh randomness, so a seed always gives the same sheets.
-fn sheets_for(seed: Seed, rounds: Round?, own: OwnFirms) -> List<(Text, Sheet)> uses nothing {
+fn sheets_for(seed: Seed, rounds: Round?, own: OwnFirms) -> List<Sheet> uses nothing {
   races = search.rounds(seed, rounds else 1)
   stairs = races[0].stairs
-  var sheets: List<(Text, Sheet)> = [
-    ("stairs", pages.floor(seed, stairs)),
-    ("walls", pages.walls(seed, stairs)),
-  ]
-
+  var sheets: List<Sheet> = [pages.stairs(seed, stairs), pages.walls(seed, stairs)]
   count = rounds else return sheets + race_sheets(seed, races[0], none, own)
   for round in 1..=count {
     sheets.append(race_sheets(seed, races[round - 1], round, own))
   }
 
-  sheets.push(("scores", scores.sheet(seed, count)))
+  sheets.push(scores.sheet(seed, count))
   sheets
 }
 
-fn race_sheets(seed: Seed, race: Race, round: Round?, own: OwnFirms) -> List<(Text, Sheet)> {
+fn race_sheets(seed: Seed, race: Race, round: Round?, own: OwnFirms) -> List<Sheet> {
   entrants = lineup.renamed(lineup.for_race(seed, race, round), own)
   losers = entrants.filter(entrant => not entrant.is_winner)
   blames = losers.map(loser => blame.for_loser(race.stairs, loser.attempt))
-  prefix = if round is some(number) { "round-{number}-" } else { "" }
-  [
-    ("{prefix}wardrobes", pages.wardrobes(seed, entrants, round)),
-    ("{prefix}answer", answer.sheet(seed, race.stairs, entrants, blames, round)),
-  ]
+  [pages.wardrobes(seed, entrants, round), answer.sheet(seed, race.stairs, entrants, blames, round)]
 }
 
 // Returns the files' names.
@@ -65,8 +57,8 @@ fn save_sheets(seed: Seed, rounds: Round?, own: OwnFirms, folder: Path) -> List<
   }
 
   var file_names = List<Text>()
-  for (name, sheet) in sheets_for(seed, rounds, own) {
-    file_name = "{seed}-{name}.svg"
+  for sheet in sheets_for(seed, rounds, own) {
+    file_name = sheet.name.file()
     io.save("{folder}/{file_name}", sheet.svg())
     file_names.push(file_name)
   }

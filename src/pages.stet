@@ -4,23 +4,18 @@ import ./geometry { Point, Pose, point }
 import ./lettering
 import ./lineup { Entrant }
 import ./race { Round }
-import ./sheet { Sheet }
+import ./sheet { Name, Sheet }
 import ./stairs { Stairs }
 import ./stairs_art
 import ./wardrobe_art
 
 // Draws the heading that every sheet has, and a line of instructions at its foot.
-pub fn titled(take sheet: Sheet, seed: Int, name: Str, footnote: Str) -> Sheet {
+pub fn titled(take sheet: Sheet, footnote: Str) -> Sheet {
   sheet.draw(:black, lettering.text("It went up somehow", point(105.0, 15.0), 9.0))
-  sheet.draw(:blue, lettering.text("No. {seed} - {name}", point(105.0, 25.5), 3.6))
+  sheet.draw(:blue, lettering.text(sheet.name.heading(), point(105.0, 25.5), 3.6))
   height = lettering.height_to_fit(footnote, 188.0, 2.6)
   sheet.draw(:black, lettering.text(footnote, point(105.0, 285.5), height))
   sheet
-}
-
-// What a race's sheet is called. In a match, that includes its round.
-pub fn in_round(name: Str, round: Round?) -> Text {
-  if round is some(number) { "round {number} - {name}" } else { name }
 }
 
 // Captions stand in columns that are 64 mm apart. The longest names spread to 61.4 mm.
@@ -28,35 +23,24 @@ pub fn caption(words: Str, at: Point, tallest: F64) -> Art {
   lettering.caption(words, at, 56.0, tallest)
 }
 
-pub fn floor(seed: Int, stairs: Stairs) -> Sheet {
-  var sheet = Sheet("It Went Up Somehow, no. {seed}: the stairs")
+pub fn stairs(seed: Int, stairs: Stairs) -> Sheet {
+  var sheet = Sheet(Name { seed, subject: "stairs" })
   sheet.draw(:black, stairs_art.wall_outlines(stairs))
   sheet.draw(:blue, stairs_art.wall_pattern(stairs, 4.0))
   sheet.draw(:blue, stairs_art.floor_pattern(stairs))
   sheet.draw(:orange, stairs_art.floor_signs(stairs))
   sheet.draw(:black, rules(stairs))
-  titled(
-    sheet,
-    seed,
-    "the stairs",
-    "One for each player. Don't cut this one. Glue the walls on the hatching.",
-  )
+  titled(sheet, "One for each player. Don't cut this one. Glue the walls on the hatching.")
 }
 
 pub fn walls(seed: Int, stairs: Stairs) -> Sheet {
-  var sheet = Sheet("It Went Up Somehow, no. {seed}: the walls", stairs.walls)
+  var sheet = Sheet(Name { seed, subject: "walls" }, stairs.walls)
   sheet.draw(:black, stairs_art.wall_pattern(stairs, 2.5))
-  titled(
-    sheet,
-    seed,
-    "the walls",
-    "One for each player, on thick card of a second color. Cut on the red lines.",
-  )
+  titled(sheet, "One for each player, on thick card of a second color. Cut on the red lines.")
 }
 
 // The wardrobes stand in two rows of three, where the last place has a word from the organizers.
 pub fn wardrobes(seed: Int, entrants: [Entrant], round: Round? = none) -> Sheet {
-  name = in_round("the wardrobes", round)
   outlines = entrants.map(entrant => entrant.attempt.wardrobe.outline())
   poses = List.filled_by(entrants.size, i => {
     bounds = outlines[i].bounds()
@@ -64,7 +48,7 @@ pub fn wardrobes(seed: Int, entrants: [Entrant], round: Round? = none) -> Sheet 
   })
 
   cuts = List.filled_by(entrants.size, i => outlines[i].placed(poses[i]))
-  var sheet = Sheet("It Went Up Somehow, no. {seed}: {name}", cuts)
+  var sheet = Sheet(Name { seed, subject: "wardrobes", round }, cuts)
   for i, entrant in entrants {
     decoration =
       wardrobe_art.decorate(entrant.attempt.wardrobe, entrant.letter, entrant.firm, entrant.round)
@@ -83,7 +67,7 @@ pub fn wardrobes(seed: Int, entrants: [Entrant], round: Round? = none) -> Sheet 
     )
   }
 
-  titled(sheet, seed, name, "One for the whole table, on thick card. Cut on the red lines.")
+  titled(sheet, "One for the whole table, on thick card. Cut on the red lines.")
 }
 
 fn standing_place(index: Int) -> Point {
@@ -121,7 +105,7 @@ fn rules(stairs: Stairs) -> Art {
 }
 
 // The middle of the bare paper on the inside of the turn.
-pub fn crook(stairs: Stairs) -> Point {
+fn crook(stairs: Stairs) -> Point {
   away = stairs.post - stairs.room.near
   edge = if away.x > 0.0 { 199.0 } else { 11.0 }
   point((stairs.post.x + 9.0 * away.x.sign() + edge) / 2.0, stairs.post.y + 70.0 * away.y.sign())

@@ -4,7 +4,7 @@ import ./geometry { point }
 import ./lettering
 import ./pages
 import ./race { Round }
-import ./sheet { Sheet }
+import ./sheet { Name, Sheet }
 
 const players = 5
 
@@ -24,7 +24,7 @@ const rule_lines: List<Text> = [
 ]
 
 pub fn sheet(seed: Int, rounds: Round) -> Sheet {
-  var page = Sheet("It Went Up Somehow, no. {seed}: the scores")
+  var page = Sheet(Name { seed, subject: "scores" })
   labels = ["Player"] + List.filled_by(rounds, i => "{i + 1}") + ["Total"]
   xs = [left] + List.filled_by(rounds + 2, i => right - F64(rounds + 1 - i) * score_width)
   ys = [top] + List.filled_by(players + 1, i => top + header_height + F64(i) * row_height)
@@ -42,8 +42,6 @@ pub fn sheet(seed: Int, rounds: Round) -> Sheet {
 
   pages.titled(
     page,
-    seed,
-    "the scores",
     "One for the whole table. Don't cut this one. Each round has a numbered column.",
   )
 }

@@ -2,6 +2,7 @@
 import markup
 import ./art { Art, trim_tolerance }
 import ./geometry { Point, Polygon }
+import ./race { Round }
 
 pub const page_width = 210
 pub const page_height = 297
@@ -16,13 +17,30 @@ pub table Pen | color: Str | width: Str {
   orange      | "#e07b00"  | "0.35"
 }
 
+// Which sheet it is. The subject is a word such as "walls", and only the two sheets of a race in a
+// match have a round.
+pub data Name { seed: Int, subject: Text, round: Round? = none }
+
+pub fn Name.file(self) -> Text {
+  prefix = if @round is some(number) { "round-{number}-" } else { "" }
+  "{@seed}-{prefix}{@subject}.svg"
+}
+
+pub fn Name.heading(self) -> Text { "No. {@seed} - {@round_and_subject()}" }
+
+fn Name.title(self) -> Text { "It Went Up Somehow, no. {@seed}: {@round_and_subject()}" }
+
+fn Name.round_and_subject(self) -> Text {
+  if @round is some(number) { "round {number} - the {@subject}" } else { "the {@subject}" }
+}
+
 data Layer { pen: Pen, art: Art }
 
-// The fields are private so that all decoration goes through `draw`, which keeps it off the cuts.
-pub type Sheet { title: Text, cuts: List<Polygon>, layers: List<Layer> }
+// The layers are private so that all decoration goes through `draw`, which keeps it off the cuts.
+pub type Sheet { pub readonly name: Name, cuts: List<Polygon>, layers: List<Layer> }
 
-pub fn Sheet.new(title: Str, cuts: [Polygon] = []) -> Sheet {
-  Sheet { title, cuts: copy cuts, layers: Pen.all.map(pen => Layer { pen, art: Art {} }) }
+pub fn Sheet.new(name: Name, cuts: [Polygon] = []) -> Sheet {
+  Sheet { name, cuts: copy cuts, layers: Pen.all.map(pen => Layer { pen, art: Art {} }) }
 }
 
 // Adds decoration, except where it would come near a cutting line.
@@ -54,7 +72,7 @@ pub fn Sheet.svg(self) -> Text uses markup.attribute_text {
 
   document: Html = """
     <svg xmlns="http://www.w3.org/2000/svg" xmlns:inkscape="http://www.inkscape.org/namespaces/inkscape" width="{page_width}mm" height="{page_height}mm" viewBox="0 0 {page_width} {page_height}">
-    <title>{@title}</title>
+    <title>{@name.title()}</title>
     {groups}</svg>
 
     """

@@ -14,7 +14,7 @@ pub fn wall_outlines(stairs: Stairs) -> Art {
 }
 
 // The steps of both flights, and the threshold.
-pub fn treads(stairs: Stairs) -> Art {
+fn treads(stairs: Stairs) -> Art {
   var art = Art {}
   for flight in [stairs.lower, stairs.upper] {
     var forward = flight.length
