@@ -4,7 +4,7 @@ import ./art { Art }
 import ./blame { Blame }
 import ./geometry { Point, Polygon, Pose, direction, point, rectangle }
 import ./lettering
-import ./lineup { Entrant }
+import ./lineup { Entrant, Lineup }
 import ./pages
 import ./race { Attempt, Round }
 import ./route { Route }
@@ -14,15 +14,9 @@ import ./stairs_art
 import ./wardrobe_art
 
 // `blames` has one for each loser, in the order of their letters.
-pub fn sheet(
-  seed: Int,
-  stairs: Stairs,
-  entrants: [Entrant],
-  blames: [Blame],
-  round: Round? = none,
-) -> Sheet {
-  var page = Sheet(Name { seed, subject: "answer", round }), losers_drawn = 0
-  for entrant in entrants {
+pub fn sheet(seed: Int, stairs: Stairs, lineup: Lineup, blames: [Blame]) -> Sheet {
+  var page = Sheet(Name { seed, subject: "answer", round: lineup.round }), losers_drawn = 0
+  for entrant in lineup.entrants {
     if entrant.is_winner {
       draw_winner(edit page, stairs, entrant)
     } else {
@@ -74,7 +68,7 @@ fn draw_winner(edit page: Sheet, stairs: Stairs, entrant: Entrant) {
   turning = outline.placed(poses[turn])
   panel.draw(edit page, :blue, fan(outline, poses[..turn]).behind(turning, 0.5))
   panel.draw(edit page, :orange, fan(outline, poses[turn + 1..]).behind(turning, 0.5))
-  panel.draw(edit page, :black, portrait(entrant, poses[turn], []))
+  panel.draw(edit page, :black, portrait(entrant, page.name.round, poses[turn], []))
 
   page.draw(:black, lettering.text("{entrant.letter} went up!", point(169.0, 208.0), 6.0))
   page.draw(:black, pages.caption(entrant.firm, point(169.0, 218.0), 3.6))
@@ -137,7 +131,7 @@ fn draw_loser(edit page: Sheet, stairs: Stairs, entrant: Entrant, blame: Blame, 
   panel.draw_stairs(edit page, stairs, bursts)
   poses = snapshots(way, outline, 9.0).filter(pose => stairs.lower.forward_of(pose.at) > 0.0)
   panel.draw(edit page, :blue, behind_all(fan(outline, poses), bursts + [stuck]))
-  panel.draw(edit page, :black, portrait(entrant, way.end(), bursts))
+  panel.draw(edit page, :black, portrait(entrant, page.name.round, way.end(), bursts))
 
   var flashes = Art {}
   for at in blame.contacts {
@@ -182,11 +176,11 @@ fn fan(outline: Polygon, poses: [Pose]) -> Art {
 }
 
 // Part of a name can read as another, so it's left off if the starbursts would hide any of it.
-fn portrait(entrant: Entrant, pose: Pose, bursts: [Polygon]) -> Art {
+fn portrait(entrant: Entrant, round: Round?, pose: Pose, bursts: [Polygon]) -> Art {
   wardrobe = entrant.attempt.wardrobe
   name = wardrobe_art.name_on_side(wardrobe, entrant.firm).placed(pose)
   firm: Str? = if behind_all(name, bursts) == name { entrant.firm } else { none }
-  var art = wardrobe_art.decorate(wardrobe, entrant.letter, firm, entrant.round).lines
+  var art = wardrobe_art.decorate(wardrobe, entrant.letter, firm, round).lines
   art.outline(wardrobe.outline())
   behind_all(art.placed(pose), bursts)
 }

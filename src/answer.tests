@@ -21,12 +21,12 @@ test "wherever a starburst lands, a name is whole or else left off" (
   attempt = Attempt { wardrobe, route: Route { poses: [pose] } }
   named = Entrant { letter: "A", firm, attempt, is_winner: false }
   blank = Entrant { ..named, firm: " " }
-  name = strokes_beyond(portrait(named, pose, []), portrait(blank, pose, []))
+  name = strokes_beyond(portrait(named, none, pose, []), portrait(blank, none, pose, []))
   expect name.size >= 2
 
   on_outline = subdivided(wardrobe.outline().placed(pose).closed(), 0.5)
   bursts = rng.sample(on_outline, 2).map(at => starburst(at, burst_radius))
-  shown = strokes_beyond(portrait(named, pose, bursts), portrait(blank, pose, bursts))
+  shown = strokes_beyond(portrait(named, none, pose, bursts), portrait(blank, none, pose, bursts))
 
   // A starburst has a halo of 1 mm, and hides that too.
   points = name.flat_map(stroke => subdivided(stroke, 0.1))

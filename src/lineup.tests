@@ -19,7 +19,7 @@ fn mock_race() -> Race {
 }
 
 test "every wardrobe is entered once, with a firm of its own" (seed: u32) {
-  entrants = for_race(seed, mock_race())
+  entrants = for_race(seed, mock_race()).entrants
   expect entrants.map(entrant => Int(entrant.attempt.wardrobe.height)).sorted()
     == [70, 71, 72, 73, 74]
   expect Set.of(entrants.map(entrant => entrant.firm)).size == 5
@@ -29,7 +29,7 @@ test "the winner's letter gives nothing away" {
   race = mock_race()
   var wins = Map<Text, Int>()
   for seed in 0..500 {
-    for entrant in for_race(seed, race) {
+    for entrant in for_race(seed, race).entrants {
       if entrant.is_winner { wins.increment(entrant.letter) }
     }
   }
@@ -45,16 +45,15 @@ test "every firm's name can be lettered" {
 
 test "round 1 is dealt as the single race is" (seed: u32) {
   single = for_race(seed, mock_race())
-  expect for_race(seed, mock_race(), 1) == single.map(entrant => Entrant { ..entrant, round: 1 })
+  expect for_race(seed, mock_race(), 1) == Lineup { ..single, round: 1 }
 }
 
 test "a winner's letter and firm are no clue to the next round's" {
   (race, round) = (mock_race(), each(2..=6))
   var same_letter = 0, same_firm = 0
   for seed in 0..500 {
-    [last, next] = (for_race(seed, race, round - 1) + for_race(seed, race, round)).filter(
-      it => it.is_winner
-    ) else panic("two rounds have two winners")
+    both = for_race(seed, race, round - 1).entrants + for_race(seed, race, round).entrants
+    [last, next] = both.filter(it => it.is_winner) else panic("two rounds have two winners")
     if last.letter == next.letter { same_letter += 1 }
     if last.firm == next.firm { same_firm += 1 }
   }
@@ -64,7 +63,7 @@ test "a winner's letter and firm are no clue to the next round's" {
 }
 
 fn firms_of(seed: Int, names: [Text]) -> List<Text> {
-  renamed(for_race(seed, mock_race()), own_firms.read(names)).map(entrant => entrant.firm)
+  renamed(for_race(seed, mock_race()), own_firms.read(names)).entrants.map(entrant => entrant.firm)
 }
 
 test "the first letters get the player's names, and the rest keep their firms" {
@@ -89,8 +88,11 @@ test "even if every name is a built-in one, all five differ and nothing else cha
 ) {
   var rng = random.new(seed)
   names = rng.sample(firms, each(0..=5))
-  usual = for_race(seed, mock_race(), round)
-  entrants = renamed(usual, own_firms.read(names))
+  dealt = for_race(seed, mock_race(), round)
+  named = renamed(dealt, own_firms.read(names))
+  expect named.round == round
+
+  (usual, entrants) = (dealt.entrants, named.entrants)
   expect Set.of(entrants.map(entrant => entrant.firm.upper_ascii())).size == 5
   for i, entrant in entrants {
     expect Entrant { ..entrant, firm: usual[i].firm } == usual[i]

@@ -43,10 +43,9 @@ fn sheets_for(seed: Seed, rounds: Round?, own: OwnFirms) -> List<Sheet> uses not
 }
 
 fn race_sheets(seed: Seed, race: Race, round: Round?, own: OwnFirms) -> List<Sheet> {
-  entrants = lineup.renamed(lineup.for_race(seed, race, round), own)
-  losers = entrants.filter(entrant => not entrant.is_winner)
-  blames = losers.map(loser => blame.for_loser(race.stairs, loser.attempt))
-  [pages.wardrobes(seed, entrants, round), answer.sheet(seed, race.stairs, entrants, blames, round)]
+  dealt = lineup.renamed(lineup.for_race(seed, race, round), own)
+  blames = dealt.losers().map(loser => blame.for_loser(race.stairs, loser.attempt))
+  [pages.wardrobes(seed, dealt), answer.sheet(seed, race.stairs, dealt, blames)]
 }
 
 // Returns the files' names.

@@ -2,8 +2,7 @@
 import ./art { Art }
 import ./geometry { Point, Pose, point }
 import ./lettering
-import ./lineup { Entrant }
-import ./race { Round }
+import ./lineup { Lineup }
 import ./sheet { Name, Sheet }
 import ./stairs { Stairs }
 import ./stairs_art
@@ -40,7 +39,8 @@ pub fn walls(seed: Int, stairs: Stairs) -> Sheet {
 }
 
 // The wardrobes stand in two rows of three, where the last place has a word from the organizers.
-pub fn wardrobes(seed: Int, entrants: [Entrant], round: Round? = none) -> Sheet {
+pub fn wardrobes(seed: Int, lineup: Lineup) -> Sheet {
+  Lineup { round, entrants } = lineup
   outlines = entrants.map(entrant => entrant.attempt.wardrobe.outline())
   poses = List.filled_by(entrants.size, i => {
     bounds = outlines[i].bounds()
@@ -51,7 +51,7 @@ pub fn wardrobes(seed: Int, entrants: [Entrant], round: Round? = none) -> Sheet 
   var sheet = Sheet(Name { seed, subject: "wardrobes", round }, cuts)
   for i, entrant in entrants {
     decoration =
-      wardrobe_art.decorate(entrant.attempt.wardrobe, entrant.letter, entrant.firm, entrant.round)
+      wardrobe_art.decorate(entrant.attempt.wardrobe, entrant.letter, entrant.firm, round)
     sheet.draw(:black, decoration.lines.placed(poses[i]))
     sheet.draw(if i % 2 == 0 { :orange } else { :blue }, decoration.color.placed(poses[i]))
     sheet.draw(

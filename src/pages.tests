@@ -1,6 +1,7 @@
 import random
 import ./casting
 import ./geometry
+import ./lineup { Entrant }
 import ./race { Attempt }
 import ./route { Route }
 import ./wardrobe { Cornice, Style, Wardrobe, most_height }
@@ -35,10 +36,8 @@ test "the largest wardrobes that a race can have stay on the page, and apart" {
   wardrobe = Wardrobe { style: Style { ..style, pull: 20.0 - excess }, height: most_height }
   firm = lineup.firms.max_by(name => name.size) else panic("there are no firms")
   attempt = Attempt { wardrobe, route: Route { poses: [] } }
-  svg = wardrobes(
-    Int.max_value(),
-    List.filled(5, Entrant { letter: "A", firm, attempt, is_winner: false }),
-  ).svg()
+  entrants = List.filled(5, Entrant { letter: "A", firm, attempt, is_winner: false })
+  svg = wardrobes(Int.max_value(), Lineup { round: none, entrants }).svg()
   for bounds in path_bounds(svg, "") {
     expect bounds.low.x >= 9.0 and bounds.high.x <= 201.0
     expect bounds.low.y >= 9.0 and bounds.high.y <= 288.0
