@@ -1,7 +1,7 @@
 import random
 import ./geometry { subdivided }
 import ./helpers
-import ./wardrobe { Cornice, Height, Style, Wardrobe }
+import ./wardrobe { Cornice, Height }
 
 test "a fan follows its route evenly, from end to end" {
   way = Route { poses: [0.0, 13.0, 42.0].map(x => Pose { at: point(x, 0.0), angle: 0.0 }) }
@@ -14,8 +14,8 @@ test "wherever a starburst lands, a name is whole or else left off" (
   cornice: Cornice,
   height: Height,
 ) {
-  var rng = random.new(seed)
-  wardrobe = Wardrobe { style: Style.random(edit rng, cornice), height }
+  wardrobe = helpers.random_wardrobe(seed, cornice, height)
+  var rng = random.stream(seed, 1)
   pose = Pose { at: point(100.0, 150.0), angle: rng.float() * tau }
   firm = each("Jo", "Lugg & Sons", "The Very Best Movers In Town!")
   attempt = Attempt { wardrobe, route: Route { poses: [pose] } }

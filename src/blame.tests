@@ -2,6 +2,7 @@ import math { tau }
 import random
 import ./dice
 import ./geometry { Pose, point, rectangle }
+import ./helpers
 import ./wardrobe { Cornice, Height }
 
 test "a starburst goes where the wardrobe touches the wall" {
@@ -40,8 +41,8 @@ test "each edge of any wardrobe is blamed on its own part, wherever the wardrobe
   cornice: Cornice,
   height: Height,
 ) {
-  var rng = random.new(seed)
-  wardrobe = Wardrobe { style: Style.random(edit rng, cornice), height }
+  wardrobe = helpers.random_wardrobe(seed, cornice, height)
+  var rng = random.stream(seed, 1)
   at = point(dice.between(edit rng, 10.0, 200.0), dice.between(edit rng, 10.0, 280.0))
   pose = Pose { at, angle: rng.float() * tau }
   for edge in wardrobe.outline().edges() {

@@ -1,11 +1,7 @@
 import random
+import ./helpers { random_wardrobe }
 import ./stairs { Stairs }
-import ./wardrobe { Cornice, Height, Style, Wardrobe }
-
-fn outline_for(seed: u32, cornice: Cornice, height: Height) -> Polygon {
-  var rng = random.new(seed)
-  Wardrobe { style: Style.random(edit rng, cornice), height }.outline()
-}
+import ./wardrobe { Cornice, Height }
 
 test "a field agrees with the exact distance, on and off its grid" {
   var rng = random.new(each(1, 2, 3))
@@ -22,7 +18,7 @@ test "discs stay inside their outline, and come near all of it" (
   cornice: Cornice,
   height: Height,
 ) {
-  outline = outline_for(seed, cornice, height)
+  outline = random_wardrobe(seed, cornice, height).outline()
   discs = inscribed_discs(outline)
   expect discs.all(disc => disc.radius <= outline.depth(disc.center) + 1e-9)
   for p in geometry.subdivided(outline.closed(), 1.0) {
@@ -33,7 +29,7 @@ test "discs stay inside their outline, and come near all of it" (
 test "an estimated gap is close to the exact one" {
   var rng = random.new(each(4, 5))
   stairs = Stairs.random(edit rng)
-  outline = outline_for(9, :swan_neck, 80)
+  outline = random_wardrobe(9, :swan_neck, 80).outline()
   (field, clusters) = (Field(stairs.walls), clustered(inscribed_discs(outline)))
   upright = stairs.lower.ahead.y.atan2(stairs.lower.ahead.x) + F64(90).to_radians()
   var clear = 0

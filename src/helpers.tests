@@ -1,7 +1,8 @@
 // Helpers that several modules' tests share.
 import random
-import ./geometry { Polygon, point, rectangle }
+import ./geometry { Bounds, Point, Polygon, point, rectangle }
 import ./stairs { Patch, Stairs }
+import ./wardrobe { Cornice, Height, Style, Wardrobe }
 
 // Whether an outline can be cut out in one piece: no edge is a dot, and none crosses another.
 pub fn is_simple(polygon: Polygon) -> Bool {
@@ -29,4 +30,27 @@ pub fn bare_turn() -> Stairs {
 
 pub fn plank(width: F64, length: F64) -> Polygon {
   rectangle(-width / 2.0, -length / 2.0, width / 2.0, length / 2.0)
+}
+
+pub fn random_wardrobe(seed: u32, cornice: Cornice, height: Height) -> Wardrobe {
+  var rng = random.new(seed)
+  Wardrobe { style: Style.random(edit rng, cornice), height }
+}
+
+pub fn bounds_of(strokes: [List<Point>]) -> Bounds { Bounds.of(strokes.flat_map(stroke => stroke)) }
+
+pub data SvgPath { points: List<Point>, is_closed: Bool }
+
+pub fn paths_in(svg: Str) -> List<SvgPath> {
+  svg.lines().filter_map(line => {
+    commands = try (try line.strip_prefix(`<path d="M`)).strip_suffix(`"/>`)
+    numbers = commands.trim_suffix("Z")
+      .replace("L", " ")
+      .words()
+      .map(word => word.to_float() else panic("it isn't a number"))
+    SvgPath {
+      points: numbers.chunks(2).map(pair => point(pair[0], pair[1])),
+      is_closed: commands.ends_with("Z"),
+    }
+  })
 }

@@ -11,7 +11,7 @@ test "a plank that would just pass if it were cut too small isn't called a jam" 
   expect not always_jams(stairs, Field(stairs.walls), plank(width + 3.0, longest + 3.0))
 }
 
-test "a plank that's 1.2 mm bigger than that all round is a jam" {
+test "a plank that's 2.7 mm too big all round is a jam" {
   stairs = bare_turn()
   longest = 2.0 * (50.0 * F64(2).sqrt() - 35.0)
   expect always_jams(stairs, Field(stairs.walls), plank(35.0 + 5.4, longest + 5.4))

@@ -1,4 +1,4 @@
-import ./geometry { Bounds }
+import ./helpers { bounds_of }
 
 test "every letter and digit has a shape of its own" {
   shapes = "ABCDEFGHIJKLMNOPQRSTUVWXYZ0123456789.,:!?'-&".char_list()
@@ -11,7 +11,7 @@ test "every letter and digit has a shape of its own" {
 
 test "text is centered, and fits the width that it was sized for" {
   height = height_to_fit("Heave ho", 30.0, 99.0)
-  bounds = Bounds.of(text("Heave ho", point(50.0, 20.0), height).strokes.flat_map(stroke => stroke))
+  bounds = bounds_of(text("Heave ho", point(50.0, 20.0), height).strokes)
   expect bounds.low.x.is_near(35.0, 1e-9) and bounds.high.x.is_near(65.0, 1e-9)
   expect bounds.center().y.is_near(20.0, 1e-9) and bounds.extent().y.is_near(height, 1e-9)
 }

@@ -78,7 +78,7 @@ test "a match of one round has nothing to warn of" with scenarios {
   })
 }
 
-test "nor has a match that never starts" with scenarios {
+test "a match that can't start prints its error, and no warning of a long search" with scenarios {
   with_tool(() => {
     (options, exit_code, named) =
       each(("--firm '?!' --out match", 2, "--firm"), ("", 2, "--out"), ("--out taken", 1, "taken"))

@@ -1,6 +1,7 @@
 import random
 import ./casting
-import ./geometry
+import ./geometry { Bounds }
+import ./helpers { bounds_of, paths_in }
 import ./lineup { Entrant }
 import ./race { Attempt }
 import ./route { Route }
@@ -9,23 +10,11 @@ import ./wardrobe { Cornice, Style, Wardrobe, most_height }
 test "the rules stay on the page, and clear of the stairs" (seed: u32) {
   var rng = random.new(seed)
   stairs = Stairs.random(edit rng)
-  bounds = geometry.Bounds.of(rules(stairs).strokes.flat_map(stroke => stroke))
+  bounds = bounds_of(rules(stairs).strokes)
   expect bounds.low.x >= 10.0 and bounds.high.x <= 200.0
   expect bounds.low.y >= 32.0 and bounds.high.y <= 280.0
   expect stairs.gap_to(geometry.rectangle(bounds.low.x, bounds.low.y, bounds.high.x, bounds.high.y))
     > 2.0
-}
-
-// The bounds of each path in an SVG that ends with `ending`.
-fn path_bounds(svg: Str, ending: Str) -> List<geometry.Bounds> {
-  svg.lines().filter_map(line => {
-    commands = try (try line.strip_prefix(`<path d="M`)).strip_suffix("{ending}\"/>")
-    numbers = commands.trim_suffix("Z")
-      .replace("L", " ")
-      .words()
-      .map(word => word.to_float() else panic("it isn't a number"))
-    geometry.Bounds.of(numbers.chunks(2).map(pair => point(pair[0], pair[1])))
-  })
 }
 
 test "the largest wardrobes that a race can have stay on the page, and apart" {
@@ -38,12 +27,14 @@ test "the largest wardrobes that a race can have stay on the page, and apart" {
   attempt = Attempt { wardrobe, route: Route { poses: [] } }
   entrants = List.filled(5, Entrant { letter: "A", firm, attempt, is_winner: false })
   svg = wardrobes(Int.max_value(), Lineup { round: none, entrants }).svg()
-  for bounds in path_bounds(svg, "") {
+  paths = paths_in(svg)
+  for path in paths {
+    bounds = Bounds.of(path.points)
     expect bounds.low.x >= 9.0 and bounds.high.x <= 201.0
     expect bounds.low.y >= 9.0 and bounds.high.y <= 288.0
   }
 
-  cuts = path_bounds(svg, "Z")
+  cuts = paths.filter(path => path.is_closed).map(cut => Bounds.of(cut.points))
   expect cuts.size == 5
   for i, cut in cuts {
     expect cut.extent().x.is_near(casting.most_width, 0.02)
@@ -55,7 +46,7 @@ test "a caption of any length is tall enough to plot, and keeps to its column" {
   words = "E: " + "H".repeat(each(1..=30))
   tallest = each(2.8, 3.0, 3.6)
   strokes = caption(words, point(0.0, 0.0), tallest).strokes
-  size = geometry.Bounds.of(strokes.flat_map(stroke => stroke)).extent()
+  size = bounds_of(strokes).extent()
   expect strokes.size == 4 + 3 * (words.size - 3)
   expect 2.0 < size.y < tallest + 1e-9 and size.x < 61.5
 }

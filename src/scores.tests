@@ -1,17 +1,11 @@
-// The strokes of an SVG that are one straight line, as (x, y, x, y).
-fn straight_lines(svg: Str) -> List<List<F64>> {
-  paths = svg.lines().filter_map(line => (try line.strip_prefix(`<path d="M`)).strip_suffix(`"/>`))
-  paths
-    .map(path => path.replace("L", " ").words().filter_map(word => word.to_float()))
-    .filter(numbers => numbers.size == 4)
-}
+import ./helpers { paths_in }
 
 test "there's a box for each player and round, and none is under 15 mm" {
   rounds = each(1..=6)
   svg = sheet(Int.max_value(), rounds).svg()
-  lines = straight_lines(svg)
-  xs = lines.filter(line => line[3] - line[1] > 15.0).map(line => line[0])
-  ys = lines.filter(line => line[2] - line[0] > 15.0).map(line => line[1])
+  lines = paths_in(svg).map(path => path.points).filter(points => points.size == 2)
+  xs = lines.filter(line => line[1].y - line[0].y > 15.0).map(line => line[0].x)
+  ys = lines.filter(line => line[1].x - line[0].x > 15.0).map(line => line[0].y)
 
   // The names and the totals each have a column, and the labels have a row.
   expect xs.size - 1 == rounds + 2 and ys.size - 1 == 5 + 1

@@ -1,17 +1,12 @@
 import random
-import ./helpers
-
-fn seeded(seed: u32, cornice: Cornice, height: Height) -> Wardrobe {
-  var rng = random.new(seed)
-  Wardrobe { style: Style.random(edit rng, cornice), height }
-}
+import ./helpers { random_wardrobe }
 
 test "an outline is one piece of the stated height, around its origin" (
   seed: u32,
   cornice: Cornice,
   height: Height,
 ) {
-  outline = seeded(seed, cornice, height).outline()
+  outline = random_wardrobe(seed, cornice, height).outline()
   expect helpers.is_simple(outline)
   expect outline.bounds().extent().y.is_near(F64(height), 1e-9)
   expect outline.depth(point(0.0, 0.0)) > 11.9
@@ -21,7 +16,7 @@ test "no wardrobe is a plain box: its front bows or a drawer sticks out" (
   seed: u32,
   height: Height,
 ) {
-  wardrobe = seeded(seed, :stepped, height)
+  wardrobe = random_wardrobe(seed, :stepped, height)
   expect wardrobe.outline().corners.any(p => {
     wardrobe.body_top() < p.y < wardrobe.body_bottom() and p.x > wardrobe.style.width / 2.0 + 3.0
   })
@@ -32,7 +27,7 @@ test "a rubber band goes once around the whole outline, and only bends at its co
   cornice: Cornice,
   height: Height,
 ) {
-  outline = seeded(seed, cornice, height).outline()
+  outline = random_wardrobe(seed, cornice, height).outline()
   band = outline.rubber_band()
   expect helpers.is_simple(band) and band.corners.all(p => outline.corners.has(p))
   for edge in band.edges() {
@@ -51,7 +46,7 @@ test "rounding to a sheet's 0.01 mm can't change an area by 2.5 square mm" (
   // An edge sweeps the most area if it moves by 0.005 mm both ways. The bounds and the band have
   // less edge than the outline.
   var swept = 0.0
-  for edge in seeded(seed, cornice, height).outline().edges() {
+  for edge in random_wardrobe(seed, cornice, height).outline().edges() {
     swept += 0.005 * ((edge.to.x - edge.from.x).abs() + (edge.to.y - edge.from.y).abs())
   }
 
@@ -59,7 +54,7 @@ test "rounding to a sheet's 0.01 mm can't change an area by 2.5 square mm" (
 }
 
 test "each cornice has its own outline" {
-  outlines = Cornice.all.map(cornice => seeded(1, cornice, 90).outline())
+  outlines = Cornice.all.map(cornice => random_wardrobe(1, cornice, 90).outline())
   for i, outline in outlines { expect not outlines[..i].has(outline) }
 }
 

@@ -1,5 +1,6 @@
 import random
 import ./geometry { Bounds }
+import ./helpers { bounds_of, random_wardrobe }
 import ./wardrobe { Cornice, Front, Height, Style }
 
 test "decoration stays inside the outline, clear of the scissors" (
@@ -7,8 +8,7 @@ test "decoration stays inside the outline, clear of the scissors" (
   cornice: Cornice,
   height: Height,
 ) {
-  var rng = random.new(seed)
-  wardrobe = Wardrobe { style: Style.random(edit rng, cornice), height }
+  wardrobe = random_wardrobe(seed, cornice, height)
   outline = wardrobe.outline()
   decoration = decorate(wardrobe, "A", "Heave & Ho")
   for art in [decoration.lines, decoration.color] {
@@ -24,7 +24,7 @@ fn expect_clear_mark(wardrobe: Wardrobe, round: Round) {
   marked = decorate(wardrobe, "A", "Grunt & Daughter", round)
   expect mark.all(stroke => marked.lines.strokes.has(stroke))
 
-  Bounds { low, high } = Bounds.of(mark.flat_map(stroke => stroke))
+  Bounds { low, high } = bounds_of(mark)
   plate = rectangle(low.x, low.y, high.x, high.y)
   outline = wardrobe.outline()
   expect high.y - low.y >= 2.5
@@ -47,11 +47,10 @@ test "any wardrobe has room for its round" (
   height: Height,
   round: Round,
 ) {
-  var rng = random.new(seed)
-  expect_clear_mark(Wardrobe { style: Style.random(edit rng, cornice), height }, round)
+  expect_clear_mark(random_wardrobe(seed, cornice, height), round)
 }
 
-test "so do the narrowest ones, however steeply their fronts bow" {
+test "the narrowest wardrobes have room for their round, however steeply their fronts bow" {
   var rng = random.new(1)
   style = Style {
     ..Style.random(edit rng, :crown),
@@ -68,7 +67,7 @@ test "so do the narrowest ones, however steeply their fronts bow" {
 // The name's strokes are all there and over 2 mm tall, and no letter touches another or any other
 // stroke. The name has to be made of Qs, whose tails hang below the line.
 fn expect_clear_name(wardrobe: Wardrobe, name: Str) {
-  (named, blank) = (decorate(wardrobe, "A", name, 6), decorate(wardrobe, "A", " ", 6))
+  (named, blank) = (decorate(wardrobe, "A", name, 6), decorate(wardrobe, "A", none, 6))
   strokes = named.lines.strokes.filter(stroke => not blank.lines.strokes.has(stroke))
   expect strokes.size == 2 * name.count("Q") and named.color == blank.color
 
@@ -81,7 +80,7 @@ fn expect_clear_name(wardrobe: Wardrobe, name: Str) {
   pen = 0.35
   for i, letter in letters { expect letters[..i].all(other => letter.gap_to(other) > pen) }
 
-  Bounds { low, high } = Bounds.of(strokes.flat_map(stroke => stroke))
+  Bounds { low, high } = bounds_of(strokes)
   plate = rectangle(low.x, low.y, high.x, high.y)
   expect (blank.lines.strokes + blank.color.strokes).all(stroke => {
     subdivided(stroke, 0.2).all(p => plate.depth(p) < -pen)
@@ -89,11 +88,10 @@ fn expect_clear_name(wardrobe: Wardrobe, name: Str) {
 }
 
 test "any wardrobe has room for the longest name" (seed: u32, cornice: Cornice, height: Height) {
-  var rng = random.new(seed)
-  expect_clear_name(Wardrobe { style: Style.random(edit rng, cornice), height }, "Q".repeat(30))
+  expect_clear_name(random_wardrobe(seed, cornice, height), "Q".repeat(30))
 }
 
-test "the shortest has room for a name that only just fits, or has to break" {
+test "the shortest wardrobe has room for a name that only just fits, or has to break" {
   var rng = random.new(1)
   style = Style { ..Style.random(edit rng, :crown), front: :flat, width: 24.0, pull: 5.0 }
   lengths = List.filled_by(16, i => "Q".repeat(15 + i))
