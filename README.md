@@ -69,7 +69,7 @@ The compiler also keeps the clock, files and fresh randomness away from the code
 ### Only tested
 - The proofs rest on geometry that is only tested, such as placing a shape and measuring its size or its gap to a wall. It's only tested that no way on the grid means no way on paper, and that the doorway check means a real reverse.
 - Everything on the sheets is only tested. That includes whether they show the race, names, round marks and blame that were worked out, whether the margins survive rounding, and whether decoration stays 1 mm from the cuts.
-- The rest of the rule on blame is only tested, and so is where the starbursts go.
+- It's only tested that a blamed part either touches a wall or is a drawer that stops the loser, and that the starbursts are in the right places.
 - Reading the command line and your names is only tested, as are the messages and exit codes.
 - It's only tested that the search ends, that there's always a built-in firm to spare, that the winner's letter is no clue, and that most winners reverse. Nothing checks that a winner has no other way up.
 
